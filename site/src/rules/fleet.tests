@@ -1,0 +1,13 @@
+test "a word has 24 carriers, 3 or 1, and they all start out loaded" {
+  carriers = Fleet().carriers
+  expect Word.agg.synonyms().map(word => carriers.count(c => c.kind == word)) == [24, 3, 1]
+  expect carriers.all(carrier => carrier.cargo is not none)
+}
+
+test "a carrier gives up its bead once, until it's reloaded" {
+  var fleet = Fleet()
+  expect fleet.unload(0) == some(:leucine)
+  expect fleet.unload(0) is none
+  fleet.reload(0)
+  expect fleet == Fleet()
+}
