@@ -1,0 +1,29 @@
+// Where a carrier meets a reader. This is how every bead gets into a chain.
+import ./code { Bead, matches }
+import ./fleet { Fleet }
+import ./strand { Strand }
+
+pub type Outcome = refused | stepped | finished(chain: List<Bead>)
+
+// Offers a carrier's bead to the reader in this place of the strand's queue.
+pub fn deliver(edit fleet: Fleet, carrier: Size, edit strand: Strand, place: Size) -> Outcome {
+  require carrier < fleet.carriers.size and place < strand.readers.size
+
+  // A reader waits until it has room ahead, and a loaded carrier for its very word.
+  spec offered = old fleet.carriers[carrier]
+  spec is_wanted = offered.cargo is not none and offered.kind == old strand.word_under(place)
+  claim (result is not :refused) == (is_wanted and old strand.has_room(place))
+  claim if result is :refused {
+    identical(fleet, old fleet) and identical(strand, old strand)
+  }
+
+  claim if result is not :refused { fleet.carriers[carrier].cargo is none }
+  claim if result is :finished(chain) { matches(chain, strand.words) }
+
+  if fleet.carriers[carrier].kind != strand.word_under(place) { return :refused }
+  if fleet.carriers[carrier].cargo is none or not strand.has_room(place) { return :refused }
+
+  bead = fleet.unload(carrier) else panic("the carrier is loaded")
+  chain = strand.advance(place, bead) else return :stepped
+  :finished(chain)
+}
