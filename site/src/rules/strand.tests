@@ -45,3 +45,48 @@ test "only a synonym can be swapped in, and the chain comes out the same" {
   expect strand.words == [:cug, :cgu, :cca]
   expect feed(edit strand, 0, 2) == some([:leucine, :arginine, :proline])
 }
+
+// Nine words, with a reader at each of these positions. The ids count from the front.
+fn queue_at(places: [Size]) -> Strand {
+  var strand = strand_of("CUG AGG CCA UCC GGC AUC CUA CGU CCG")
+  for id, at in places {
+    strand.board(id)
+    _ = feed(edit strand, id, at)
+  }
+
+  strand
+}
+
+test "after a cut, each reader finishes the chain of the piece that it's on" {
+  var front = queue_at([7, 4, 1])
+  expect List.filled_by(10, at => at).filter(at => front.can_cut(at)) == [3, 4, 5, 6]
+  var back = front.cut(4)
+  expect positions(front) == [(2, 1)] and positions(back) == [(0, 3), (1, 0)]
+  expect feed(edit front, 0, 3) == some([:leucine, :arginine, :proline, :serine])
+  expect feed(edit back, 0, 2) == some([:glycine, :isoleucine, :leucine, :arginine, :proline])
+}
+
+test "a reader goes on into a strand that's joined to its own" {
+  var strand = strand_of("GGC GGC GGC")
+  strand.board(5)
+  strand.join(queue_at([2]))
+  expect positions(strand) == [(5, 0)]
+  expect feed(edit strand, 0, 12)?.size == 12
+}
+
+test "closing a loop drops the last reader if it would overlap the first, or fill the loop" {
+  (places, kept): (List<Size>, Int) = each(([8, 2], 2), ([8, 1], 1), ([6, 3, 0], 2), ([], 0))
+  var strand = queue_at(places)
+  strand.close_loop()
+  expect strand.readers.size == kept
+}
+
+test "on a loop, the leader waits for the reader beyond the join" {
+  var strand = queue_at([8, 2])
+  strand.close_loop()
+  expect not strand.has_room(0)
+  _ = feed(edit strand, 1, 1)
+  expect not strand.can_board()
+  expect feed(edit strand, 0, 1)?.size == 9
+  expect strand.can_board()
+}
