@@ -142,7 +142,8 @@ pub fn Strand.cut(edit self, at: Size) -> Strand {
   })
 
   piece = Strand { words: @words[at..], readers: moved }
-  self = Strand { words: @words[..at], readers: @readers[past..] }
+  @readers.remove_range(0, past)
+  @words.truncate(at)
   piece
 }
 

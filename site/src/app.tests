@@ -1,0 +1,35 @@
+// These open the page with a GPU. The world is the same on every run, so a test makes a twin of it
+// to learn where each thing should be, and then looks for it in the picture.
+import shading { Vec2 }
+import test_tabs { BrowserTab, css, open_blank_tab, wait }
+import ./motion/cell { Cell }
+
+with test_tabs
+
+const fitted: Lens = Lens.fit(vec2(800, 560), Cell {})
+
+fn open_page() -> BrowserTab {
+  tab = open_blank_tab()
+  tab.add_gpu()
+  tab.resize(800, 560)
+  tab.visit("/")
+  wait(50ms)
+  tab
+}
+
+// Whether the picture has about this color at a place in the cell.
+fn shows(tab: BrowserTab, at: Vec2, hex: Int) -> Bool {
+  pixel = fitted.to_pixel(at).to_f64()
+  seen = tab.color_at(css("canvas"), pixel.x, pixel.y)
+  errors = [Int(seen.r) - (hex >> 16), Int(seen.g) - ((hex >> 8) & 255), Int(seen.b) - (hex & 255)]
+  errors.all(error => error.abs() <= 40)
+}
+
+test "each word is drawn at its knot, in the color of its bead" {
+  set_time_limit(3m)
+  tab = open_page()
+  knots = World(:rare_word).tracks[1].rope.knots
+  for k, hex in [0x45e3cd, 0xffc247, 0xff80b8, 0xa5e35a, 0x5aa7ff] {
+    expect shows(tab, knots[k] - vec2(0, 0.29), hex)
+  }
+}

@@ -1,0 +1,32 @@
+// Draws the world, from back to front. Every shape is cut out of a quad by its shader.
+import browser
+import gpu { Buffer }
+import graphics { Frame, RenderPass }
+import shading { Camera2d, Quad, black }
+import ../world { World }
+import ./cytoplasm
+import ./ink { Figure }
+import ./threads
+import ./words
+
+pub fn draw(canvas: HTMLCanvasElement, world: World, camera: Camera2d) {
+  (home, time) = (world.cell, world.time())
+
+  // Edges are blurred over one pixel.
+  blur = camera.size.y / F32(max(canvas.height, 1))
+  Frame.new(canvas).render_to_screen(black, (edit pass) => {
+    pass.camera = camera
+    pass.fill(pixel => cytoplasm.color_at(pixel.position_2d(), home, time))
+    draw_all(edit pass, world.tracks.flat_map(track => threads.backbone(track.rope)), blur)
+    draw_all(edit pass, world.tracks.flat_map(words.tiles), blur)
+  })
+}
+
+fn draw_all<T: Figure + Plain>(edit pass: RenderPass, figures: [T], blur: F32) {
+  pass.draw_quads(
+    Buffer.of(figures),
+    :premultiplied,
+    figure => figure.quad(),
+    (pixel, figure) => figure.color_at(pixel.position_2d(), blur),
+  )
+}

@@ -1,0 +1,159 @@
+// The shape that a strand takes in the water, as a rope with a knot at each word.
+import math { tau }
+import shading { Vec2, direction, vec2 }
+import ./cell { Cell, step_toward, tick }
+
+// Ropes keep this far apart, which leaves room for the readers on both.
+pub const clearance: F32 = 4.4
+
+// And they keep this far from the membrane, where the carriers reload.
+const margin: F32 = 4
+
+// `winding` is 1 if the readers ride on the left of the way that they're going, and -1 if on the
+// right. A ring winds so that they're on its outside.
+pub type Rope {
+  pub readonly knots: List<Vec2>,
+  pub readonly is_ring: Bool = false,
+  winding: F32 = 1,
+}
+
+pub fn Rope.new(knots: [Vec2]) -> Rope { Rope { knots } }
+
+// ## Places on it
+
+fn Rope.knot(self, k: Int) -> Vec2 {
+  @knots[if @is_ring { k.floor_mod(@knots.size) } else { k.clamp(0, @knots.size - 1) }]
+}
+
+// `along` counts knots, and can fall between two.
+pub fn Rope.point(self, along: F32) -> Vec2 {
+  k = along.floor().to_int_clamped(-2, @knots.size + 2)
+  @knot(k).mix(@knot(k + 1), along - along.floor())
+}
+
+// The direction from the rope toward the side that the readers ride on.
+pub fn Rope.up(self, along: F32) -> Vec2 {
+  forward = (@point(along + 1) - @point(along - 1)).normalize() else vec2(1, 0)
+  vec2(forward.y, -forward.x) * @winding
+}
+
+pub fn Rope.center(self) -> Vec2 { average(@knots) }
+
+pub fn average(points: [Vec2]) -> Vec2 {
+  var total = Vec2.zero()
+  for point in points { total += point }
+  total / F32(points.size)
+}
+
+// ## Moving
+
+pub fn Rope.step(edit self, home: Cell, time: F32) {
+  for edit knot in @knots { knot += cell.current(knot, time) * tick }
+  if @is_ring { @round_out() } else { @avoid_itself() }
+  for _ in 0..3 {
+    @smooth()
+    @restore_length()
+  }
+
+  for edit knot in @knots { knot = home.confine(knot, margin) }
+}
+
+// Draws one knot toward a goal. The pull is gentler than the push of a neighbor, so that one rope
+// can't be dragged through another.
+pub fn Rope.pull(edit self, held: Size, goal: Vec2, home: Cell) {
+  tug = step_toward(@knots[held], home.confine(goal, margin), 18) - @knots[held]
+  for k in 0..@knots.size {
+    @knots[k] += tug * (if @is_ring { 1 } else { 1 / (1 + F32((k - held).abs()) * 0.4) })
+  }
+}
+
+// Shares out each bend with the knots on either side of it.
+fn Rope.smooth(edit self) {
+  bends = if @is_ring { @knots.size } else { @knots.size - 2 }
+  for before in 0..bends {
+    (middle, after) = ((before + 1) % @knots.size, (before + 2) % @knots.size)
+    bend = (@heading(middle, before) + @heading(middle, after)) * 0.06
+    @knots[before] -= bend
+    @knots[middle] += bend * 2.0
+    @knots[after] -= bend
+  }
+}
+
+fn Rope.heading(self, from: Size, to: Size) -> Vec2 {
+  (@knots[to] - @knots[from]).normalize_or_zero()
+}
+
+fn Rope.restore_length(edit self) {
+  // A new ring's ends are only linked once it has curled up enough for them to meet.
+  is_linked = @is_ring and (@knot(0) - @knot(-1)).length() < 1.2
+  links = if is_linked { @knots.size } else { @knots.size - 1 }
+  for k in 0..links {
+    next = (k + 1) % @knots.size
+    link = @knots[next] - @knots[k]
+    slack = (link - link.normalize_or_zero()) * 0.5
+    @knots[k] += slack
+    @knots[next] -= slack
+  }
+}
+
+// Moves each knot toward its place on the circle that the rope is already most like.
+fn Rope.round_out(edit self) {
+  (center, radius) = (@center(), F32(@knots.size) / tau)
+  turn = @winding / radius
+  var fit = Vec2.zero()
+  for k, knot in @knots { fit += (knot - center).rotate(direction(-turn * F32(k))) }
+
+  first_spoke = fit.normalize_or_zero() * radius
+  for k in 0..@knots.size {
+    goal = center + first_spoke.rotate(direction(turn * F32(k)))
+    @knots[k] = step_toward(@knots[k], @knots[k].mix(goal, 0.08), 6)
+  }
+}
+
+// Pushes apart any knots of the two ropes that are too near.
+pub fn Rope.avoid(edit self, edit other: Rope) {
+  for edit ours in @knots {
+    for edit theirs in other.knots { push_apart(edit ours, edit theirs, clearance) }
+  }
+}
+
+// Keeps a rope from crossing itself, or bending so sharply that its readers would touch.
+fn Rope.avoid_itself(edit self) {
+  for later in 3..@knots.size {
+    for earlier in 0..=later - 3 {
+      room = min(F32(later - earlier) * 0.8 + 0.5, clearance)
+      push_apart(edit @knots[..later][earlier], edit @knots[later], room)
+    }
+  }
+}
+
+fn push_apart(edit one: Vec2, edit other: Vec2, room: F32) {
+  apart = other - one
+  if apart.length_squared() >= room * room { return }
+  push = apart.normalize_or_zero() * min((room - apart.length()) * 0.4, 0.2)
+  one -= push
+  other += push
+}
+
+// ## Cutting and joining
+
+// Returns the piece that starts at this knot.
+pub fn Rope.cut(edit self, at: Size) -> Rope {
+  piece = Rope { knots: @knots[at..], winding: @winding }
+  @knots.truncate(at)
+  piece
+}
+
+pub fn Rope.join(edit self, other: Rope) { @knots.extend(other.knots) }
+
+// A rope that's already well curled closes the way that it's going, and any other arches its back.
+pub fn Rope.close(edit self) {
+  @is_ring = true
+  var area: F32 = 0
+  for k, knot in @knots { area += knot.cross(@knot(k + 1)) / 2 }
+
+  circle_area = F32(@knots.size * @knots.size) / (2 * tau)
+  if area.abs() > circle_area * 0.5 { @winding = area.sign() }
+}
+
+pub fn Rope.open(edit self) { @is_ring = false }

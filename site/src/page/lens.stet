@@ -1,0 +1,27 @@
+// How the cell is fitted into the window.
+import shading { Camera2d, Vec2, vec2 }
+import ../motion/cell { Cell }
+
+// The bars above and below the cell take this many pixels.
+const top_bar: F32 = 92
+const bottom_bar: F32 = 56
+
+// `origin` is the pixel at the cell's center, and `scale` is the number of pixels to a unit.
+pub data Lens { window: Vec2, origin: Vec2, scale: F32 }
+
+pub fn Lens.fit(window: Vec2, home: Cell) -> Lens {
+  room = (window - vec2(0, top_bar + bottom_bar)).max(window * 0.7) / (home.half_size() * 2.0 + 1.0)
+  Lens {
+    window,
+    origin: (window + vec2(0, top_bar - bottom_bar)) / 2.0,
+    scale: min(room.x, room.y),
+  }
+}
+
+pub fn Lens.to_pixel(self, at: Vec2) -> Vec2 { @origin + at * @scale }
+
+pub fn Lens.to_cell(self, pixel: Vec2) -> Vec2 { (pixel - @origin) / @scale }
+
+pub fn Lens.camera(self) -> Camera2d {
+  Camera2d { top_left: @to_cell(Vec2.zero()), size: @window / @scale }
+}
