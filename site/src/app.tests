@@ -33,3 +33,12 @@ test "each word is drawn at its knot, in the color of its bead" {
     expect shows(tab, knots[k] - vec2(0, 0.29), hex)
   }
 }
+
+test "each bead's station is drawn in its color" {
+  set_time_limit(3m)
+  tab = open_page()
+  stations = World(:rare_word).swarm.stations
+  for k, hex in [0xffc247, 0xa5e35a, 0x45e3cd, 0x5aa7ff, 0xb98cff, 0xff80b8] {
+    expect shows(tab, stations[k].at, hex)
+  }
+}

@@ -1,12 +1,15 @@
 // All that's in the cell, and the step that moves it on. Nothing here needs a GPU or a page.
+import random { Rng }
 import ./lessons { Lesson }
 import ./motion/cell { Cell, tick }
+import ./motion/swarm { Swarm }
 import ./track { Track }
 
-pub data World { cell: Cell, tracks: List<Track>, ticks: Int = 0 }
+pub data World { cell: Cell, tracks: List<Track>, swarm: Swarm, rng: Rng, ticks: Int = 0 }
 
 pub fn World.new(lesson: Lesson, home: Cell = Cell {}) -> World {
-  World { cell: home, tracks: lesson.tracks(home) }
+  var rng = random.new(1)
+  World { cell: home, tracks: lesson.tracks(home), swarm: Swarm(home, edit rng), rng }
 }
 
 // In seconds.
@@ -15,6 +18,7 @@ pub fn World.time(self) -> F32 { F32(@ticks) * tick }
 pub fn World.step(edit self) {
   @ticks += 1
   @move_ropes()
+  @swarm.step(@cell, edit @rng)
 }
 
 fn World.move_ropes(edit self) {

@@ -4,8 +4,10 @@ import gpu { Buffer }
 import graphics { Frame, RenderPass }
 import shading { Camera2d, Quad, black }
 import ../world { World }
+import ./carriers
 import ./cytoplasm
 import ./ink { Figure }
+import ./stations
 import ./threads
 import ./words
 
@@ -19,6 +21,8 @@ pub fn draw(canvas: HTMLCanvasElement, world: World, camera: Camera2d) {
     pass.fill(pixel => cytoplasm.color_at(pixel.position_2d(), home, time))
     draw_all(edit pass, world.tracks.flat_map(track => threads.backbone(track.rope)), blur)
     draw_all(edit pass, world.tracks.flat_map(words.tiles), blur)
+    draw_all(edit pass, stations.wheels(world.swarm.stations, time), blur)
+    draw_all(edit pass, carriers.clovers(world.swarm), blur)
   })
 }
 

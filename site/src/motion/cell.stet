@@ -1,4 +1,5 @@
 // The cell that everything floats in. Its center is the origin, and a unit is the length of a word.
+import random { Rng }
 import shading { Vec2, sin, vec2 }
 
 // Everything moves in steps of this many seconds.
@@ -43,4 +44,16 @@ pub fn current(at: Vec2, time: F32) -> Vec2 {
 pub fn step_toward(from: Vec2, to: Vec2, speed: F32) -> Vec2 {
   distance = (to - from).length()
   if distance <= speed * tick { to } else { from.mix(to, speed * tick / distance) }
+}
+
+// Turns a direction part of the way toward another. `rate` is how quickly, per second.
+pub fn turn_toward(from: Vec2, to: Vec2, rate: F32) -> Vec2 {
+  angle = from.cross(to).atan2(from.dot(to))
+  (from + from.perpendicular() * (angle * rate * tick)).normalize_or_zero()
+}
+
+// A point anywhere in the cell that's at least `margin` inside the membrane.
+pub fn Cell.random_point(self, edit rng: Rng, margin: F32) -> Vec2 {
+  (x, y) = rng.float32_pair()
+  @confine((vec2(x, y) * 2.0 - 1.0) * (@half_size() - margin), margin)
 }
