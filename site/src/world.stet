@@ -2,14 +2,44 @@
 import random { Rng }
 import ./lessons { Lesson }
 import ./motion/cell { Cell, tick }
+import ./motion/ribosome { Ribosome }
 import ./motion/swarm { Swarm }
 import ./track { Track }
+import ./traffic
 
-pub data World { cell: Cell, tracks: List<Track>, swarm: Swarm, rng: Rng, ticks: Int = 0 }
+// A reader's id is the position of its body in `ribosomes`.
+pub data World {
+  cell: Cell,
+  tracks: List<Track>,
+  ribosomes: List<Ribosome>,
+  swarm: Swarm,
+  rng: Rng,
+  ticks: Int = 0,
+}
 
+// A new world has already run for a few seconds, so that everything in it is under way.
 pub fn World.new(lesson: Lesson, home: Cell = Cell {}) -> World {
   var rng = random.new(1)
-  World { cell: home, tracks: lesson.tracks(home), swarm: Swarm(home, edit rng), rng }
+  tracks = lesson.tracks(home)
+  var ribosomes = List.filled_by(lesson.readers, _ => Ribosome(home.random_point(edit rng, 3)))
+  for track in tracks {
+    for reader in track.strand.readers { ribosomes[reader.id].job = :reading(F32(reader.at)) }
+  }
+
+  var world = World { cell: home, tracks, ribosomes, swarm: Swarm(home, edit rng), rng }
+  world.run(6)
+  world
+}
+
+// The track that a reader is on, and its place in the queue there. It has to be on one.
+pub fn World.seat_of(self, id: Size) -> (Size, Size) {
+  for index, track in @tracks {
+    if track.strand.readers.find_where(reader => reader.id == id) is some(place) {
+      return (index, place)
+    }
+  }
+
+  panic("the reader isn't on a strand")
 }
 
 // In seconds.
@@ -18,7 +48,11 @@ pub fn World.time(self) -> F32 { F32(@ticks) * tick }
 pub fn World.step(edit self) {
   @ticks += 1
   @move_ropes()
-  @swarm.step(@cell, edit @rng)
+  traffic.step(edit self)
+}
+
+pub fn World.run(edit self, seconds: Int) {
+  for _ in 0..seconds * cell.ticks_a_second { @step() }
 }
 
 fn World.move_ropes(edit self) {

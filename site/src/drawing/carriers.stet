@@ -35,7 +35,7 @@ pub fn clovers(swarm: Swarm) -> List<Clover> {
 }
 
 // Idle carriers are smaller and fainter, as if they were deeper in the cell.
-fn Clover.scale(self) -> F32 { mix(0.62, 1, @forward) }
+fn Clover.scale(self) -> F32 { mix(0.66, 1, @forward) }
 
 pub Clover is Figure {
   fn quad(self) -> Quad { Quad.stroke(@at, @at + @up * (bead_height * @scale()), 0.4) }
@@ -50,6 +50,6 @@ pub Clover is Figure {
     badge_color = if @supply == :plentiful { @color } else { white }
     badge = solid(badge_color, words.shape(@supply, at / 0.38) * 0.38, edge)
     bead = ink.glass_bead(@color, offset - @up * bead_height, 0.23 * @load, edge)
-    over(bead * mix(0.5, 1, @forward), over(badge, body) * mix(0.2, 1, @forward))
+    over(bead * mix(0.8, 1, @forward), over(badge, body) * mix(0.3, 1, @forward))
   }
 }

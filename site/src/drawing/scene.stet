@@ -7,22 +7,26 @@ import ../world { World }
 import ./carriers
 import ./cytoplasm
 import ./ink { Figure }
+import ./readers
 import ./stations
 import ./threads
 import ./words
 
 pub fn draw(canvas: HTMLCanvasElement, world: World, camera: Camera2d) {
   (home, time) = (world.cell, world.time())
+  clovers = carriers.clovers(world.swarm)
 
   // Edges are blurred over one pixel.
   blur = camera.size.y / F32(max(canvas.height, 1))
   Frame.new(canvas).render_to_screen(black, (edit pass) => {
     pass.camera = camera
     pass.fill(pixel => cytoplasm.color_at(pixel.position_2d(), home, time))
+    draw_all(edit pass, clovers.filter(clover => clover.forward < 0.5), blur)
+    draw_all(edit pass, readers.shells(world.ribosomes), blur)
     draw_all(edit pass, world.tracks.flat_map(track => threads.backbone(track.rope)), blur)
     draw_all(edit pass, world.tracks.flat_map(words.tiles), blur)
     draw_all(edit pass, stations.wheels(world.swarm.stations, time), blur)
-    draw_all(edit pass, carriers.clovers(world.swarm), blur)
+    draw_all(edit pass, clovers.filter(clover => clover.forward >= 0.5), blur)
   })
 }
 

@@ -2,8 +2,9 @@
 import random { Rng }
 import shading { Vec2, sin, vec2 }
 
-// Everything moves in steps of this many seconds.
-pub const tick: F32 = 1.0 / 60.0
+// Everything moves in equal steps, which last for `tick` seconds.
+pub const ticks_a_second = 60
+pub const tick: F32 = 1 / F32(ticks_a_second)
 
 const half_length: F32 = 23
 const half_width: F32 = 12.5

@@ -1,13 +1,13 @@
 // How the carriers get about. Nothing sets how long a reader waits at a word: that's just how long
 // the nearest loaded carrier takes to swim there, after reloading if none is free.
 import random { Rng }
-import shading { Vec2, mix, vec2 }
+import shading { Vec2, direction, mix, vec2 }
 import ../rules/code { Bead, Word }
 import ../rules/fleet { Fleet }
 import ./cell { Cell, tick, turn_toward }
 import ./station { Station }
 
-const reload_seconds: F32 = 2.2
+const reload_seconds: F32 = 4.5
 
 // A reader's request for a carrier, which should stand at `dock` and point along `up`.
 pub data Call { reader: Size, word: Word, dock: Vec2, up: Vec2 }
@@ -82,13 +82,13 @@ pub fn Swarm.step(edit self, home: Cell, edit rng: Rng) {
     edit swimmer = @swimmers[id]
     match swimmer.errand {
       :roaming(goal) => swimmer.roam(goal, home, edit rng)
-      :delivering(call) => swimmer.swim(call.dock, 8, call.up)
+      :delivering(call) => swimmer.swim(call.dock, 9, call.up)
       :returning => {
-        swimmer.swim(depot.berth(id), 6, depot.at - swimmer.at)
+        swimmer.swim(depot.berth(id), 4, depot.at - swimmer.at)
         if (depot.berth(id) - swimmer.at).length() < 0.2 { swimmer.errand = :reloading(0) }
       }
       :reloading(done) if done < 1 => {
-        swimmer.swim(depot.berth(id), 6, depot.at - swimmer.at)
+        swimmer.swim(depot.berth(id), 4, depot.at - swimmer.at)
         swimmer.errand = :reloading(done + tick / reload_seconds)
       }
       :reloading(_) => {

@@ -1,0 +1,97 @@
+// The traffic on the strands. Bodies move freely, but a reader only boards or steps on by asking
+// the rules, and its body then follows.
+import ./motion/swarm { Call }
+import ./rules/delivery { deliver }
+import ./world { World }
+
+// A carrier's foot stands this far from the middle of its word.
+pub const dock_height: F32 = 0.6
+
+pub fn step(edit world: World) {
+  summon_reader(edit world)
+  move_readers(edit world)
+  world.swarm.dispatch(calls(world))
+  world.swarm.step(world.cell, edit world.rng)
+  for carrier in 0..world.swarm.swimmers.size {
+    if world.swarm.swimmers[carrier].answered_call() is some(call) {
+      hand_over(edit world, carrier, call.reader)
+    }
+  }
+}
+
+// A strand whose start is clear calls the nearest idle reader. Strands take turns at random, so
+// that they share the readers fairly when there are too few.
+fn summon_reader(edit world: World) {
+  index = world.rng.below(world.tracks.size)
+  track = world.tracks[index]
+  if not track.strand.can_board() or world.ribosomes.any(body => body.job == :boarding(index)) {
+    return
+  }
+
+  idle =
+    List.filled_by(world.ribosomes.size, id => id).filter(id => world.ribosomes[id].job is :idle(_))
+  nearest = idle.min_by(id => (world.ribosomes[id].at - track.rope.point(0)).length()) else return
+  world.ribosomes[nearest].job = :boarding(index)
+}
+
+fn move_readers(edit world: World) {
+  for id in 0..world.ribosomes.size {
+    edit body = world.ribosomes[id]
+    body.update_look()
+    match body.job {
+      :idle(goal) => body.wander(goal, world.cell, edit world.rng)
+      :boarding(track) => if body.approach(world.tracks[track].rope) {
+        board(edit world, id, track, from: 0)
+      }
+      :reading(_) => continue
+    }
+  }
+
+  for track in world.tracks {
+    for reader in track.strand.readers { world.ribosomes[reader.id].ride(track.rope, reader.at) }
+  }
+}
+
+// The start may have been taken since the reader set out, and it then gives up.
+fn board(edit world: World, reader: Size, track: Size, from: F32) {
+  if world.tracks[track].strand.can_board() {
+    world.tracks[track].strand.board(reader)
+    world.ribosomes[reader].job = :reading(from)
+  } else {
+    world.ribosomes[reader].let_go(world.cell)
+  }
+}
+
+// The reader that has waited longest calls first. One that's blocked doesn't call at all, or it
+// could hold on to the only carrier that the reader ahead of it needs.
+fn calls(world: World) -> List<Call> {
+  var found = List<Call>()
+  for track in world.tracks {
+    for place, reader in track.strand.readers {
+      if not track.strand.has_room(place) { continue }
+      up = track.rope.up(F32(reader.at))
+      dock = track.rope.knots[reader.at] + up * dock_height
+      found.push(Call { reader: reader.id, word: track.strand.word_under(place), dock, up })
+    }
+  }
+
+  found.sorted_by(call => -world.ribosomes[call.reader].waited)
+}
+
+fn hand_over(edit world: World, carrier: Size, reader: Size) {
+  (track, place) = world.seat_of(reader)
+  edit strand = world.tracks[track].strand
+  is_sliding = world.ribosomes[reader].job != :reading(F32(strand.readers[place].at))
+  if is_sliding { return }
+
+  outcome = deliver(edit world.swarm.fleet, carrier, edit strand, place)
+  if outcome is :refused { return }
+  world.swarm.swimmers[carrier].errand = :returning
+  world.ribosomes[reader].waited = 0
+  if outcome is :finished(_) { finish(edit world, reader, track) }
+}
+
+fn finish(edit world: World, reader: Size, track: Size) {
+  world.tracks[track].chains_made += 1
+  world.ribosomes[reader].let_go(world.cell)
+}

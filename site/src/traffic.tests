@@ -1,0 +1,9 @@
+test "one rare word holds up its whole strand, while its twin runs freely" {
+  var world = World(:rare_word)
+  world.run(180)
+  (jammed, free) = (world.tracks[0], world.tracks[1])
+  expect jammed.chains_made >= 5 and free.chains_made >= 2 * jammed.chains_made
+
+  // The rare word is the 22nd, and the queue behind it reaches back to the start.
+  expect jammed.strand.readers.count(reader => reader.at <= 21) >= 7
+}
