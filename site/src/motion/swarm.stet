@@ -1,5 +1,6 @@
 // How the carriers get about. Nothing sets how long a reader waits at a word: that's just how long
 // the nearest loaded carrier takes to swim there, after reloading if none is free.
+import math { tau }
 import random { Rng }
 import shading { Vec2, direction, mix, vec2 }
 import ../rules/code { Bead, Word }
@@ -112,7 +113,8 @@ fn Swimmer.roam(edit self, goal: Vec2, home: Cell, edit rng: Rng) {
   distance = (goal - @at).length()
   @swim(goal, 0.3 + distance * 0.13, goal - @at)
   if distance < 1 {
-    @errand = :roaming(@at.mix(home.random_point(edit rng, 1.5), 0.3))
+    stroll = direction(F32(rng.float()) * tau) * 5.0
+    @errand = :roaming(home.confine(@at + stroll, 1))
   }
 }
 
