@@ -1,6 +1,9 @@
 // The traffic on the strands. Bodies move freely, but a reader only boards or steps on by asking
 // the rules, and its body then follows.
+import ./motion/curl { Curl }
 import ./motion/swarm { Call }
+import ./motion/tail { Tail }
+import ./rules/code { Bead }
 import ./rules/delivery { deliver }
 import ./world { World }
 
@@ -88,10 +91,13 @@ fn hand_over(edit world: World, carrier: Size, reader: Size) {
   if outcome is :refused { return }
   world.swarm.swimmers[carrier].errand = :returning
   world.ribosomes[reader].waited = 0
-  if outcome is :finished(_) { finish(edit world, reader, track) }
+  if outcome is :finished(chain) { finish(edit world, reader, track, chain) }
 }
 
-fn finish(edit world: World, reader: Size, track: Size) {
+fn finish(edit world: World, reader: Size, track: Size, chain: [Bead]) {
+  var whole = replace(edit world.ribosomes[reader].tail, Tail {})
+  _ = whole.match_chain(chain, world.ribosomes[reader].spout())
+  world.curls.push(Curl(whole.links))
   world.tracks[track].chains_made += 1
   world.ribosomes[reader].let_go(world.cell)
 }

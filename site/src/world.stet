@@ -2,6 +2,7 @@
 import random { Rng }
 import ./lessons { Lesson }
 import ./motion/cell { Cell, tick }
+import ./motion/curl { Curl }
 import ./motion/ribosome { Ribosome }
 import ./motion/swarm { Swarm }
 import ./track { Track }
@@ -14,6 +15,7 @@ pub data World {
   ribosomes: List<Ribosome>,
   swarm: Swarm,
   rng: Rng,
+  curls: List<Curl> = [],
   ticks: Int = 0,
 }
 
@@ -49,6 +51,8 @@ pub fn World.step(edit self) {
   @ticks += 1
   @move_ropes()
   traffic.step(edit self)
+  @grow_tails()
+  @drift_curls()
 }
 
 pub fn World.run(edit self, seconds: Int) {
@@ -63,4 +67,34 @@ fn World.move_ropes(edit self) {
       @tracks[..later][earlier].rope.avoid(edit @tracks[later].rope)
     }
   }
+}
+
+fn World.grow_tails(edit self) {
+  time = @time()
+  for track in @tracks {
+    for reader in track.strand.readers {
+      edit body = @ribosomes[reader.id]
+      spout = body.spout()
+      _ = body.tail.match_chain(reader.chain, spout)
+      body.tail.stream(spout, body.up, @cell, time + F32(reader.id))
+    }
+  }
+}
+
+fn World.drift_curls(edit self) {
+  centers = @curls.map(other => other.center)
+  for index in 0..@curls.size {
+    edit drifter = @curls[index]
+    for other, center in centers {
+      if other != index { drifter.keep_away(center, 4) }
+    }
+
+    for track in @tracks {
+      for knot in track.rope.knots { drifter.keep_away(knot, 3) }
+    }
+
+    drifter.step(@cell)
+  }
+
+  @curls.retain(drifter => drifter.age < curl.lifetime)
 }

@@ -5,6 +5,7 @@ import graphics { Frame, RenderPass }
 import shading { Camera2d, Quad, black }
 import ../world { World }
 import ./carriers
+import ./chains
 import ./cytoplasm
 import ./ink { Figure }
 import ./readers
@@ -22,12 +23,18 @@ pub fn draw(canvas: HTMLCanvasElement, world: World, camera: Camera2d) {
     pass.camera = camera
     pass.fill(pixel => cytoplasm.color_at(pixel.position_2d(), home, time))
     draw_all(edit pass, clovers.filter(clover => clover.forward < 0.5), blur)
+    draw_all(edit pass, pearls(world), blur)
     draw_all(edit pass, readers.shells(world.ribosomes), blur)
     draw_all(edit pass, world.tracks.flat_map(track => threads.backbone(track.rope)), blur)
     draw_all(edit pass, world.tracks.flat_map(words.tiles), blur)
     draw_all(edit pass, stations.wheels(world.swarm.stations, time), blur)
     draw_all(edit pass, clovers.filter(clover => clover.forward >= 0.5), blur)
   })
+}
+
+fn pearls(world: World) -> List<chains.Pearl> {
+  growing = world.ribosomes.flat_map(body => body.tail.links.map(link => chains.pearl(link)))
+  world.curls.flat_map(chains.curl_pearls) + growing
 }
 
 fn draw_all<T: Figure + Plain>(edit pass: RenderPass, figures: [T], blur: F32) {

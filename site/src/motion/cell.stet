@@ -47,10 +47,11 @@ pub fn step_toward(from: Vec2, to: Vec2, speed: F32) -> Vec2 {
   if distance <= speed * tick { to } else { from.mix(to, speed * tick / distance) }
 }
 
+pub fn angle_between(from: Vec2, to: Vec2) -> F32 { from.cross(to).atan2(from.dot(to)) }
+
 // Turns a direction part of the way toward another. `rate` is how quickly, per second.
 pub fn turn_toward(from: Vec2, to: Vec2, rate: F32) -> Vec2 {
-  angle = from.cross(to).atan2(from.dot(to))
-  (from + from.perpendicular() * (angle * rate * tick)).normalize_or_zero()
+  (from + from.perpendicular() * (angle_between(from, to) * rate * tick)).normalize_or_zero()
 }
 
 // A point anywhere in the cell that's at least `margin` inside the membrane.

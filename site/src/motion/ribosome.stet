@@ -3,6 +3,7 @@ import random { Rng }
 import shading { Vec2, mix, smoothstep, vec2 }
 import ./cell { Cell, step_toward, tick, turn_toward }
 import ./rope { Rope }
+import ./tail { Tail }
 
 const slide_speed: F32 = 2.6
 
@@ -17,6 +18,7 @@ pub data Ribosome {
   at: Vec2,
   job: Job,
   up: Vec2 = vec2(0, -1),
+  tail: Tail = Tail {},
   waited: F32 = 0,
   assembled: F32 = 0,
   alarm: F32 = 0,
@@ -25,6 +27,9 @@ pub data Ribosome {
 pub fn Ribosome.new(at: Vec2) -> Ribosome { Ribosome { at, job: :idle(at) } }
 
 pub fn Ribosome.is_stuck(self) -> Bool { @waited > patience }
+
+// Where its chain grows from, which is where a carrier holds out its bead.
+pub fn Ribosome.spout(self) -> Vec2 { @at + @up * 1.3 }
 
 // Leaves its strand, and coasts on a little way.
 pub fn Ribosome.let_go(edit self, home: Cell) {
