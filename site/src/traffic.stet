@@ -97,7 +97,7 @@ fn hand_over(edit world: World, carrier: Size, reader: Size) {
 fn finish(edit world: World, reader: Size, track: Size, chain: [Bead]) {
   var whole = replace(edit world.ribosomes[reader].tail, Tail {})
   _ = whole.match_chain(chain, world.ribosomes[reader].spout())
-  world.curls.push(Curl(whole.links))
+  world.curls.push(Curl(whole.links, push: world.tracks[track].rope.exit() * 2.2))
   world.tracks[track].chains_made += 1
   world.ribosomes[reader].let_go(world.cell)
 }

@@ -17,4 +17,7 @@ test "both twins make the same chain, which curls up and in time is gone" {
   expect world.curls.all(finished => finished.beads == expected)
   world.run(60)
   expect world.curls.all(finished => finished.age <= 70)
+
+  // They leave the middle of the cell to the traffic.
+  expect world.curls.all(finished => finished.age < 20 or world.cell.depth(finished.center) < 6)
 }

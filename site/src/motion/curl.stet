@@ -1,7 +1,7 @@
 // A finished chain, which curls up and drifts away. Its beads alone decide the shape that it ends
 // in, so two strands that differ only in synonyms make the same curl.
 import math { pi }
-import shading { Vec2, direction, mix, smoothstep, vec2 }
+import shading { Vec2, direction, exp, mix, smoothstep, vec2 }
 import ../rules/code { Bead }
 import ./cell { Cell, tick }
 import ./rope { average }
@@ -15,12 +15,13 @@ pub type Curl {
   pub readonly beads: List<Bead>,
   pub readonly center: Vec2,
   pub readonly age: F32 = 0,
+  push: Vec2,
   headings: List<F32>,
   folded: List<F32>,
 }
 
-// It starts in the shape that its tail had.
-pub fn Curl.new(links: [Link]) -> Curl {
+// It starts in the shape that its tail had, and `push` sends it clear of the strand.
+pub fn Curl.new(links: [Link], push: Vec2 = Vec2.zero()) -> Curl {
   beads = links.map(link => link.bead)
   var headings = List<F32>(), heading: F32 = 0
   for k in 1..links.size {
@@ -29,7 +30,7 @@ pub fn Curl.new(links: [Link]) -> Curl {
   }
 
   folded = fold(beads).map(angle => angle + headings[hinge(beads)])
-  Curl { beads, center: average(links.map(link => link.at)), headings, folded }
+  Curl { beads, center: average(links.map(link => link.at)), push, headings, folded }
 }
 
 // Proline puts a kink in a real chain. Here the first one divides the chain into two coils.
@@ -59,7 +60,9 @@ pub fn Curl.step(edit self, home: Cell) {
   for k in 0..@headings.size { @headings[k] = mix(@headings[k], @folded[k], eagerness) }
 
   outward = (@center / home.half_size() / home.half_size()).normalize_or_zero()
-  drifted = @center + (outward.perpendicular() * 0.85 + outward * 0.3) * tick
+  drifted = @center
+    + (outward.perpendicular() * min(@age * 0.1, 0.9) + outward * 0.6 + @push * exp(-@age / 5))
+      * tick
   @center = drifted.mix(home.confine(drifted, 2.3), 0.1)
 }
 

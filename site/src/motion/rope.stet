@@ -37,6 +37,12 @@ pub fn Rope.up(self, along: F32) -> Vec2 {
   vec2(forward.y, -forward.x) * @winding
 }
 
+// The way for something to leave the last knot: straight on, or outward from a ring.
+pub fn Rope.exit(self) -> Vec2 {
+  last = @knots.size - 1
+  if @is_ring { @up(F32(last)) } else { @heading(last - 1, last) }
+}
+
 pub fn Rope.center(self) -> Vec2 { average(@knots) }
 
 pub fn average(points: [Vec2]) -> Vec2 {
