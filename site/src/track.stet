@@ -4,3 +4,29 @@ import ./rules/strand { Strand }
 
 // The rope has a knot for each of the strand's words.
 pub data Track { name: Text, strand: Strand, rope: Rope, chains_made: Int = 0 }
+
+// Returns the piece that starts at this word.
+pub fn Track.cut(edit self, at: Size, name: Str) -> Track {
+  Track { name, strand: @strand.cut(at), rope: @rope.cut(at) }
+}
+
+pub fn Track.join(edit self, other: Track) {
+  @strand.join(other.strand)
+  @rope.join(other.rope)
+}
+
+pub fn Track.close(edit self) {
+  @strand.close_loop()
+  @rope.close()
+}
+
+// Opens a loop just before this word. A cut that's within two words of the join undoes the join.
+pub fn Track.open_at(edit self, at: Size) {
+  @strand.open_loop()
+  @rope.open()
+  if not @strand.can_cut(at) { return }
+
+  var turned = @cut(at, "")
+  turned.join(self)
+  (@strand, @rope) = (turned.strand, turned.rope)
+}

@@ -10,6 +10,10 @@ import ./world { World }
 // A carrier's foot stands this far from the middle of its word.
 pub const dock_height: F32 = 0.6
 
+// How often a reader that finishes a loop goes round again. Some leave, so that a loop can't keep
+// the cell's readers for ever.
+const lap_chance = 0.8
+
 pub fn step(edit world: World) {
   summon_reader(edit world)
   move_readers(edit world)
@@ -44,7 +48,7 @@ fn move_readers(edit world: World) {
     match body.job {
       :idle(goal) => body.wander(goal, world.cell, edit world.rng)
       :boarding(track) => if body.approach(world.tracks[track].rope) {
-        board(edit world, id, track, from: 0)
+        board(edit world, id, track, lag: 0)
       }
       :reading(_) => continue
     }
@@ -56,10 +60,10 @@ fn move_readers(edit world: World) {
 }
 
 // The start may have been taken since the reader set out, and it then gives up.
-fn board(edit world: World, reader: Size, track: Size, from: F32) {
+fn board(edit world: World, reader: Size, track: Size, lag: F32) {
   if world.tracks[track].strand.can_board() {
     world.tracks[track].strand.board(reader)
-    world.ribosomes[reader].job = :reading(from)
+    world.ribosomes[reader].job = :reading(lag)
   } else {
     world.ribosomes[reader].let_go(world.cell)
   }
@@ -82,15 +86,15 @@ fn calls(world: World) -> List<Call> {
 }
 
 fn hand_over(edit world: World, carrier: Size, reader: Size) {
-  (track, place) = world.seat_of(reader)
-  edit strand = world.tracks[track].strand
-  is_sliding = world.ribosomes[reader].job != :reading(F32(strand.readers[place].at))
+  is_sliding = world.ribosomes[reader].job != :reading(0)
   if is_sliding { return }
 
-  outcome = deliver(edit world.swarm.fleet, carrier, edit strand, place)
+  (track, place) = world.seat_of(reader)
+  outcome = deliver(edit world.swarm.fleet, carrier, edit world.tracks[track].strand, place)
   if outcome is :refused { return }
   world.swarm.swimmers[carrier].errand = :returning
   world.ribosomes[reader].waited = 0
+  world.ribosomes[reader].job = :reading(1)
   if outcome is :finished(chain) { finish(edit world, reader, track, chain) }
 }
 
@@ -99,5 +103,9 @@ fn finish(edit world: World, reader: Size, track: Size, chain: [Bead]) {
   _ = whole.match_chain(chain, world.ribosomes[reader].spout())
   world.curls.push(Curl(whole.links, push: world.tracks[track].rope.exit() * 2.2))
   world.tracks[track].chains_made += 1
-  world.ribosomes[reader].let_go(world.cell)
+  if world.tracks[track].rope.is_linked and world.rng.chance(lap_chance) {
+    board(edit world, reader, track, lag: 1)
+  } else {
+    world.ribosomes[reader].let_go(world.cell)
+  }
 }

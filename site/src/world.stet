@@ -1,12 +1,21 @@
 // All that's in the cell, and the step that moves it on. Nothing here needs a GPU or a page.
 import random { Rng }
+import shading { Vec2 }
 import ./lessons { Lesson }
 import ./motion/cell { Cell, tick }
+import ./motion/crumb { Crumb }
 import ./motion/curl { Curl }
 import ./motion/ribosome { Ribosome }
 import ./motion/swarm { Swarm }
+import ./rules/code { Bead, Word }
 import ./track { Track }
 import ./traffic
+
+// One word of one track, by their positions.
+pub data Spot { track: Size, word: Size }
+
+// A word that someone is dragging toward `goal`.
+pub data Grip { spot: Spot, goal: Vec2 }
 
 // A reader's id is the position of its body in `ribosomes`.
 pub data World {
@@ -16,6 +25,8 @@ pub data World {
   swarm: Swarm,
   rng: Rng,
   curls: List<Curl> = [],
+  crumbs: List<Crumb> = [],
+  grip: Grip? = none,
   ticks: Int = 0,
 }
 
@@ -25,13 +36,19 @@ pub fn World.new(lesson: Lesson, home: Cell = Cell {}) -> World {
   tracks = lesson.tracks(home)
   var ribosomes = List.filled_by(lesson.readers, _ => Ribosome(home.random_point(edit rng, 3)))
   for track in tracks {
-    for reader in track.strand.readers { ribosomes[reader.id].job = :reading(F32(reader.at)) }
+    for reader in track.strand.readers { ribosomes[reader.id].job = :reading(0) }
   }
 
   var world = World { cell: home, tracks, ribosomes, swarm: Swarm(home, edit rng), rng }
   world.run(6)
   world
 }
+
+// ## Finding things
+
+pub fn World.word_at(self, spot: Spot) -> Word { @tracks[spot.track].strand.words[spot.word] }
+
+pub fn World.position(self, spot: Spot) -> Vec2 { @tracks[spot.track].rope.knots[spot.word] }
 
 // The track that a reader is on, and its place in the queue there. It has to be on one.
 pub fn World.seat_of(self, id: Size) -> (Size, Size) {
@@ -47,12 +64,17 @@ pub fn World.seat_of(self, id: Size) -> (Size, Size) {
 // In seconds.
 pub fn World.time(self) -> F32 { F32(@ticks) * tick }
 
+// ## Moving
+
 pub fn World.step(edit self) {
   @ticks += 1
   @move_ropes()
   traffic.step(edit self)
+  ribosome.squeeze(edit @ribosomes)
   @grow_tails()
   @drift_curls()
+  for edit speck in @crumbs { speck.step() }
+  @crumbs.retain(speck => speck.left > 0)
 }
 
 pub fn World.run(edit self, seconds: Int) {
@@ -60,6 +82,10 @@ pub fn World.run(edit self, seconds: Int) {
 }
 
 fn World.move_ropes(edit self) {
+  if @grip is some(held) {
+    @tracks[held.spot.track].rope.pull(held.spot.word, held.goal, @cell)
+  }
+
   time = @time()
   for later in 0..@tracks.size {
     @tracks[later].rope.step(@cell, time)
@@ -97,4 +123,19 @@ fn World.drift_curls(edit self) {
   }
 
   @curls.retain(drifter => drifter.age < curl.lifetime)
+}
+
+// Brings the bodies into line with the strands, after a cut or a join. A reader that has lost its
+// seat lets go, and the beads that its chain has lost crumble.
+pub fn World.settle(edit self) {
+  @grip = none
+  seated = @tracks.flat_map(track => track.strand.readers)
+  for id in 0..@ribosomes.size {
+    edit body = @ribosomes[id]
+    reader = seated.first_where(other => other.id == id)
+    if reader is none and body.job is not :idle(_) { body.let_go(@cell) }
+
+    lost = body.tail.match_chain(reader?.chain else [], body.at)
+    for link in lost { @crumbs.push(Crumb(link, edit @rng)) }
+  }
 }

@@ -1,18 +1,19 @@
 // A reader is a large half and a small one, which close around the strand. It reddens when it's
 // stuck, like a car's brake lights.
 import shading { Quad, Rgb, Rgba, Vec2, exp, mix, noise, saturate, srgb, vec2 }
-import ../motion/ribosome { Ribosome }
+import ../motion/ribosome { Ribosome, full_radius, middle_height }
 import ./ink { Figure, jam_color, over }
 
 const large_color: Rgb = srgb(0x4f6fe0)
 const small_color: Rgb = srgb(0x62c4f5)
 
-pub data Shell { at: Vec2, up: Vec2, assembled: F32, alarm: F32 }
+pub data Shell { middle: Vec2, up: Vec2, size: F32, assembled: F32, alarm: F32 }
 
 // Those that are adrift come first, since they pass behind the rest.
 pub fn shells(ribosomes: [Ribosome]) -> List<Shell> {
   all = ribosomes.map(body => Shell {
-    at: body.at,
+    middle: body.middle(),
+    size: body.radius / full_radius,
     up: body.up,
     assembled: body.assembled,
     alarm: body.alarm,
@@ -22,11 +23,11 @@ pub fn shells(ribosomes: [Ribosome]) -> List<Shell> {
 }
 
 pub Shell is Figure {
-  fn quad(self) -> Quad { Quad.square(@at + @up * 0.45, 1.8 + @alarm * 2) }
+  fn quad(self) -> Quad { Quad.square(@middle, 1.8 + @alarm * 2) }
 
   fn color_at(self, pixel: Vec2, blur: F32) -> Rgba {
-    scale = mix(0.6, 1, @assembled)
-    at = ink.upright(pixel - @at, @up) / scale
+    scale = mix(0.6, 1, @assembled) * @size
+    at = ink.upright(pixel - @middle, @up) / scale + vec2(0, middle_height)
     gape = vec2(0, 0.25 * (1 - @assembled))
     edge = min(large_half(at - gape), small_half(at + gape))
 

@@ -34,7 +34,8 @@ pub fn draw(canvas: HTMLCanvasElement, world: World, camera: Camera2d) {
 
 fn pearls(world: World) -> List<chains.Pearl> {
   growing = world.ribosomes.flat_map(body => body.tail.links.map(link => chains.pearl(link)))
-  world.curls.flat_map(chains.curl_pearls) + growing
+  crumbs = world.crumbs.map(crumb => chains.pearl(crumb.link, scale: crumb.left))
+  world.curls.flat_map(chains.curl_pearls) + growing + crumbs
 }
 
 fn draw_all<T: Figure + Plain>(edit pass: RenderPass, figures: [T], blur: F32) {

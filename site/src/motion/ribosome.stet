@@ -5,26 +5,34 @@ import ./cell { Cell, step_toward, tick, turn_toward }
 import ./rope { Rope }
 import ./tail { Tail }
 
+pub const full_radius: F32 = 1.6
+pub const middle_height: F32 = 0.3
 const slide_speed: F32 = 2.6
 
 // A reader counts as stuck once it has stood still for this many seconds.
 const patience: F32 = 3
 
-// `along` trails a little behind the word that's being read, so that the reader slides there.
-pub type Job = idle(goal: Vec2) | boarding(track: Size) | reading(along: F32)
+// After each step, `lag` runs down from 1 to 0 as the body slides up to its new word.
+pub type Job = idle(goal: Vec2) | boarding(track: Size) | reading(lag: F32)
 
-// `assembled` goes from 0 to 1 as its halves close on a strand, and `alarm` as it gets stuck.
+// `assembled` goes from 0 to 1 as its halves close on a strand, and `alarm` as it gets stuck. All
+// of it lies within `radius` of its middle.
 pub data Ribosome {
   at: Vec2,
   job: Job,
   up: Vec2 = vec2(0, -1),
   tail: Tail = Tail {},
+  radius: F32 = full_radius,
   waited: F32 = 0,
   assembled: F32 = 0,
   alarm: F32 = 0,
 }
 
 pub fn Ribosome.new(at: Vec2) -> Ribosome { Ribosome { at, job: :idle(at) } }
+
+pub fn Ribosome.middle(self) -> Vec2 { @at + @up * middle_height }
+
+pub fn Ribosome.is_reading(self) -> Bool { @job is :reading(_) }
 
 pub fn Ribosome.is_stuck(self) -> Bool { @waited > patience }
 
@@ -53,19 +61,34 @@ pub fn Ribosome.approach(edit self, rope: Rope) -> Bool {
 // Stays on its rope, and slides along it as far as this word.
 pub fn Ribosome.ride(edit self, rope: Rope, word: Size) {
   :reading(before) = @job else panic("a reader on a strand is reading")
-  along = min(before + slide_speed * tick, F32(word))
-  @job = :reading(along)
+  lag = max(before - slide_speed * tick, 0)
+  along = F32(word) - lag
+  @job = :reading(lag)
   @at = rope.point(along)
   @up = turn_toward(@up, rope.up(along), 20)
   @waited += tick
 }
 
 pub fn Ribosome.update_look(edit self) {
-  @assembled = if @job is :reading(_) {
+  @assembled = if @is_reading() {
     mix(@assembled, 1, 7 * tick)
   } else {
     mix(@assembled, 0, 3 * tick)
   }
 
   @alarm = mix(@alarm, smoothstep(patience - 1, patience + 1, @waited), 1.2 * tick)
+}
+
+// Bodies are soft. Where a strand is bent hard or crushed, its readers shrink until they just
+// touch.
+pub fn squeeze(edit bodies: [Ribosome]) {
+  for edit body in bodies { body.radius = full_radius }
+  for later in 0..bodies.size {
+    for earlier in 0..later {
+      if not (bodies[later].is_reading() and bodies[earlier].is_reading()) { continue }
+      half_gap = (bodies[later].middle() - bodies[earlier].middle()).length() / 2
+      bodies[later].radius = min(bodies[later].radius, half_gap)
+      bodies[earlier].radius = min(bodies[earlier].radius, half_gap)
+    }
+  }
 }

@@ -9,11 +9,16 @@ pub const clearance: F32 = 4.4
 // And they keep this far from the membrane, where the carriers reload.
 const margin: F32 = 4
 
+// The radius of the sharpest turn that an open rope makes.
+const tightest_bend: F32 = 4.5
+
 // `winding` is 1 if the readers ride on the left of the way that they're going, and -1 if on the
-// right. A ring winds so that they're on its outside.
+// right. A ring winds so that they're on its outside. A new ring's ends are only linked once it
+// has curled up enough for them to meet.
 pub type Rope {
   pub readonly knots: List<Vec2>,
   pub readonly is_ring: Bool = false,
+  pub readonly is_linked: Bool = false,
   winding: F32 = 1,
 }
 
@@ -22,7 +27,7 @@ pub fn Rope.new(knots: [Vec2]) -> Rope { Rope { knots } }
 // ## Places on it
 
 fn Rope.knot(self, k: Int) -> Vec2 {
-  @knots[if @is_ring { k.floor_mod(@knots.size) } else { k.clamp(0, @knots.size - 1) }]
+  @knots[if @is_linked { k.floor_mod(@knots.size) } else { k.clamp(0, @knots.size - 1) }]
 }
 
 // `along` counts knots, and can fall between two.
@@ -55,7 +60,8 @@ pub fn average(points: [Vec2]) -> Vec2 {
 
 pub fn Rope.step(edit self, home: Cell, time: F32) {
   for edit knot in @knots { knot += cell.current(knot, time) * tick }
-  if @is_ring { @round_out() } else { @avoid_itself() }
+  if @is_ring { @round_out() }
+  @avoid_itself()
   for _ in 0..3 {
     @smooth()
     @restore_length()
@@ -75,7 +81,7 @@ pub fn Rope.pull(edit self, held: Size, goal: Vec2, home: Cell) {
 
 // Shares out each bend with the knots on either side of it.
 fn Rope.smooth(edit self) {
-  bends = if @is_ring { @knots.size } else { @knots.size - 2 }
+  bends = if @is_linked { @knots.size } else { @knots.size - 2 }
   for before in 0..bends {
     (middle, after) = ((before + 1) % @knots.size, (before + 2) % @knots.size)
     bend = (@heading(middle, before) + @heading(middle, after)) * 0.06
@@ -90,9 +96,7 @@ fn Rope.heading(self, from: Size, to: Size) -> Vec2 {
 }
 
 fn Rope.restore_length(edit self) {
-  // A new ring's ends are only linked once it has curled up enough for them to meet.
-  is_linked = @is_ring and (@knot(0) - @knot(-1)).length() < 1.2
-  links = if is_linked { @knots.size } else { @knots.size - 1 }
+  links = if @is_linked { @knots.size } else { @knots.size - 1 }
   for k in 0..links {
     next = (k + 1) % @knots.size
     link = @knots[next] - @knots[k]
@@ -112,8 +116,10 @@ fn Rope.round_out(edit self) {
   first_spoke = fit.normalize_or_zero() * radius
   for k in 0..@knots.size {
     goal = center + first_spoke.rotate(direction(turn * F32(k)))
-    @knots[k] = step_toward(@knots[k], @knots[k].mix(goal, 0.08), 6)
+    @knots[k] = step_toward(@knots[k], @knots[k].mix(goal, 0.1), 8)
   }
+
+  if (@knots[0] - @knots[@knots.size - 1]).length() < 1.5 { @is_linked = true }
 }
 
 // Pushes apart any knots of the two ropes that are too near.
@@ -125,11 +131,11 @@ pub fn Rope.avoid(edit self, edit other: Rope) {
 
 // Keeps a rope from crossing itself, or bending so sharply that its readers would touch.
 fn Rope.avoid_itself(edit self) {
-  for later in 3..@knots.size {
-    for earlier in 0..=later - 3 {
-      room = min(F32(later - earlier) * 0.8 + 0.5, clearance)
-      push_apart(edit @knots[..later][earlier], edit @knots[later], room)
-    }
+  radius = if @is_ring { min(F32(@knots.size) / tau, tightest_bend) } else { tightest_bend }
+  for span in 3..@knots.size {
+    arc = F32(if @is_ring { min(span, @knots.size - span) } else { span })
+    room = if arc > 6 { clearance } else { min(2 * radius * (arc / (2 * radius)).sin(), clearance) }
+    for k in span..@knots.size { push_apart(edit @knots[..k][k - span], edit @knots[k], room) }
   }
 }
 
@@ -156,10 +162,10 @@ pub fn Rope.join(edit self, other: Rope) { @knots.extend(other.knots) }
 pub fn Rope.close(edit self) {
   @is_ring = true
   var area: F32 = 0
-  for k, knot in @knots { area += knot.cross(@knot(k + 1)) / 2 }
+  for k, knot in @knots { area += knot.cross(@knots[(k + 1) % @knots.size]) / 2 }
 
   circle_area = F32(@knots.size * @knots.size) / (2 * tau)
   if area.abs() > circle_area * 0.5 { @winding = area.sign() }
 }
 
-pub fn Rope.open(edit self) { @is_ring = false }
+pub fn Rope.open(edit self) { (@is_ring, @is_linked) = (false, false) }

@@ -83,7 +83,7 @@ pub fn Swarm.step(edit self, home: Cell, edit rng: Rng) {
     edit swimmer = @swimmers[id]
     match swimmer.errand {
       :roaming(goal) => swimmer.roam(goal, home, edit rng)
-      :delivering(call) => swimmer.swim(call.dock, 9, call.up)
+      :delivering(call) => swimmer.swim(call.dock, 10, call.up)
       :returning => {
         swimmer.swim(depot.berth(id), 4, depot.at - swimmer.at)
         if (depot.berth(id) - swimmer.at).length() < 0.2 { swimmer.errand = :reloading(0) }
@@ -111,7 +111,7 @@ pub fn Swarm.step(edit self, home: Cell, edit rng: Rng) {
 // A carrier hurries away from its station, and then dawdles, which spreads them through the cell.
 fn Swimmer.roam(edit self, goal: Vec2, home: Cell, edit rng: Rng) {
   distance = (goal - @at).length()
-  @swim(goal, 0.3 + distance * 0.13, goal - @at)
+  @swim(goal, min(0.3 + distance * distance * 0.03, 5), goal - @at)
   if distance < 1 {
     stroll = direction(F32(rng.float()) * tau) * 5.0
     @errand = :roaming(home.confine(@at + stroll, 1))

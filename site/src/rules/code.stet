@@ -11,7 +11,7 @@ pub table Bead | title: Str   | is_oily: Bool {
 
 // How many carriers the cell has for a word.
 pub table Supply | carriers: Size {
-  plentiful      | 24
+  plentiful      | 36
   scarce         | 3
   rare           | 1
 }

@@ -1,6 +1,6 @@
-test "a word has 24 carriers, 3 or 1, and they all start out loaded" {
+test "a word has 36 carriers, 3 or 1, and they all start out loaded" {
   carriers = Fleet().carriers
-  expect Word.agg.synonyms().map(word => carriers.count(c => c.kind == word)) == [24, 3, 1]
+  expect Word.agg.synonyms().map(word => carriers.count(c => c.kind == word)) == [36, 3, 1]
   expect carriers.all(carrier => carrier.cargo is not none)
 }
 

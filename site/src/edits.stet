@@ -1,0 +1,69 @@
+// What a student can do to the strands. Each edit changes a strand and its rope together.
+import shading { Vec2 }
+import ./rules/code { Word }
+import ./track { Track }
+import ./world { Spot, World }
+
+// These limits come from the room that there is in the cell, and not from the rules.
+const most_strands = 8
+const shortest_loop = 12
+const longest_strand = 48
+
+// A strand's end can be joined to a start that's this near.
+const joining_reach: F32 = 3
+
+pub table Refusal | reason: Str {
+  near_an_end     | "That's too near the end. Each piece needs three words, to hold a reader."
+  crowded         | "The cell only has room for eight strands. Join two of them first."
+  short_loop      | "A strand needs twelve words to bend into a loop."
+  too_long        | "The cell only has room for a strand of 48 words."
+}
+
+pub fn swap_word(edit world: World, spot: Spot, word: Word) {
+  world.tracks[spot.track].strand.swap_word(spot.word, word)
+}
+
+// Cuts just before a word. A loop stays in one piece, which now starts there.
+pub fn cut(edit world: World, spot: Spot) {
+  if world.tracks[spot.track].strand.is_loop {
+    world.tracks[spot.track].open_at(spot.word)
+  } else {
+    if not world.tracks[spot.track].strand.can_cut(spot.word) { fail Refusal.near_an_end }
+    name = unused_name(world.tracks) else fail Refusal.crowded
+    piece = world.tracks[spot.track].cut(spot.word, name)
+    world.tracks.push(piece)
+  }
+
+  world.settle()
+}
+
+fn unused_name(tracks: [Track]) -> Text? {
+  names = List.filled_by(most_strands, k => "{Char(u8('A') + u8(k))}")
+  names.first_where(name => tracks.all(other => other.name != name))
+}
+
+// Joins the end of one strand to the start of another. If they're the same, it becomes a loop.
+pub fn join(edit world: World, front: Size, back: Size) {
+  length = world.tracks[front].strand.words.size
+  if front == back {
+    if length < shortest_loop { fail Refusal.short_loop }
+    world.tracks[front].close()
+  } else {
+    if length + world.tracks[back].strand.words.size > longest_strand { fail Refusal.too_long }
+    added = world.tracks.remove(back)
+    world.tracks[if back < front { front - 1 } else { front }].join(added)
+  }
+
+  world.settle()
+}
+
+// The track whose start a held word would be joined to, if it were dropped at this point. Only the
+// last word of an open strand can be joined to anything.
+pub fn partner(world: World, held: Spot, at: Vec2) -> Size? {
+  ours = world.tracks[held.track].strand
+  if ours.is_loop or held.word != ours.words.size - 1 { return none }
+  if (world.position(held) - at).length() > joining_reach * 2.5 { return none }
+  world.tracks.find_where(
+    other => not other.strand.is_loop and (other.rope.knots[0] - at).length() < joining_reach
+  )
+}

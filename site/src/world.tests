@@ -1,0 +1,90 @@
+// These play with the world at random, and check after every step that the bodies which get drawn
+// agree with the rules.
+import shading { vec2 }
+import ./edits
+import ./rules/code
+
+type Deed = swapping | cutting | looping | joining | dragging
+data Play { deed: Deed, track: u8, word: u8, choice: u8 }
+
+fn act(edit world: World, play: Play) {
+  index = Int(play.track) % world.tracks.size
+  spot = Spot { track: index, word: Int(play.word) % world.tracks[index].strand.words.size }
+  other = Int(play.choice) % world.tracks.size
+  are_open = not world.tracks[index].strand.is_loop and not world.tracks[other].strand.is_loop
+  match play.deed {
+    :swapping => edits.swap_word(edit world, spot, world.word_at(spot).synonyms()[play.choice % 3])
+    :cutting => edits.cut(edit world, spot)
+    :looping => edits.join(edit world, index, index)
+    :joining => if are_open { edits.join(edit world, index, other) }
+    :dragging => world.grip = Grip {
+      spot,
+      goal: vec2(F32(play.choice % 16) - 8, F32(play.choice / 16) - 8) * 3.0,
+    }
+  }
+}
+
+fn step_and_check(edit world: World) {
+  world.step()
+  seated = world.tracks.flat_map(lane => lane.strand.readers)
+  for id, body in world.ribosomes {
+    expect seated.count(reader => reader.id == id) == (if body.job is :reading(_) { 1 } else { 0 })
+    expect body.tail.links.map(link => link.bead)
+      == (seated.first_where(reader => reader.id == id)?.chain else [])
+    expect world.cell.depth(body.at) > 0
+  }
+
+  for id, carrier in world.swarm.fleet.carriers {
+    swimmer = world.swarm.swimmers[id]
+    expect (carrier.cargo is none) == (swimmer.errand is :returning | :reloading(_))
+    expect world.cell.depth(swimmer.at) > 0
+  }
+
+  for finished in world.curls {
+    is_new = finished.age < 1.5 * tick
+    expect not is_new or world.tracks.any(lane => code.matches(finished.beads, lane.strand.words))
+  }
+
+  expect bodies_are_apart(world)
+  expect world.tracks.all(lane => lane.rope.knots.size == lane.strand.words.size)
+}
+
+fn bodies_are_apart(world: World) -> Bool {
+  seated = world.ribosomes.filter_map(body => if body.is_reading() {
+    some((body.middle(), body.radius))
+  } else {
+    none
+  })
+
+  for k, (middle, radius) in seated {
+    if seated[..k].any(other => (middle - other.0).length() < radius + other.1) { return false }
+  }
+
+  true
+}
+
+test "whatever is done to the strands, the bodies agree with the rules" (
+  lesson: Lesson,
+  plays: [Play; 8],
+) {
+  set_time_limit(5m)
+  var world = World(lesson)
+  for play in plays {
+    act(edit world, play) catch edits.Refusal(_) { continue }
+    for _ in 0..Int(play.choice) % 4 * 40 { step_and_check(edit world) }
+  }
+}
+
+test "readers are only squeezed a little when strands are looped and dragged together" {
+  set_time_limit(5m)
+  var world = World(Lesson.all[each(0..Lesson.all.size)])
+  if each(false, true) { edits.join(edit world, 0, 0) }
+  spot = Spot { track: 1, word: each(0, 9) }
+  for goal in [vec2(0, -30), vec2(30, 0), vec2(-30, -10), vec2(0, 30)] {
+    world.grip = Grip { spot, goal }
+    for _ in 0..240 {
+      step_and_check(edit world)
+      expect world.ribosomes.all(body => body.radius > 1.1)
+    }
+  }
+}
