@@ -67,3 +67,12 @@ pub fn partner(world: World, held: Spot, at: Vec2) -> Size? {
     other => not other.strand.is_loop and (other.rope.knots[0] - at).length() < joining_reach
   )
 }
+
+// Swaps the word at this spot wherever it comes in its strand.
+pub fn swap_throughout(edit world: World, spot: Spot, word: Word) {
+  replaced = world.word_at(spot)
+  edit edited = world.tracks[spot.track].strand
+  for at in 0..edited.words.size {
+    if edited.words[at] == replaced { edited.swap_word(at, word) }
+  }
+}

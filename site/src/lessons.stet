@@ -6,8 +6,19 @@ import ./rules/code
 import ./rules/strand { Strand }
 import ./track { Track }
 
+// `readers` is how many the cell has, on the strands or off them.
 pub table Lesson | title: Str      | readers: Size {
   rare_word      | "One rare word" | 19
+  rivals         | "Rivals"        | 19
+  roundabout     | "Roundabout"    | 9
+  rush_hour      | "Rush hour"     | 20
+}
+
+pub table hint(lesson: Lesson) -> Str {
+  :rare_word  => "A and B spell the same chain, but A has a word with just one carrier. Tap the star, and swap it."
+  :rivals     => "B lives on the three UCC carriers. Swap A's stars for UCC, and the jam spreads. Then try AGC."
+  :roundabout => "Nine readers aren't enough for three strands. Join one into a loop, and it keeps more than its share."
+  :rush_hour  => "Three messages, and more than one bottleneck in each. How many chains a minute can you get?"
 }
 
 // A strand as a lesson starts it. `queue` has the positions of its readers, from the front.
@@ -23,9 +34,46 @@ fn twins() -> List<Lane> {
   ]
 }
 
+// The strands share no word that's in short supply, until a student swaps one in.
+fn rivals() -> List<Lane> {
+  first = "AUC GGC CUG CGU AUC CUG GGC CGU CCG CUG AUC GGC CGU UCA CCG UCA CUG UCA GGC UCA CCG UCA CGU AUC CUG GGC CCG AUC"
+  second = "CGU GGC AUC CGU CUG GGC AUC CUG CGU GGC CUG AUC GGC CGU CUG AUC GGC CUG CGU CCG AUC UCC CCG GGC CGU CCG CUG GGC"
+  [
+    Lane { name: "A", message: first, queue: [13, 10, 7, 4, 1] },
+    Lane { name: "B", message: second, queue: [26, 20, 14, 8, 2] },
+  ]
+}
+
+// Every word is plentiful, so only the readers are in short supply.
+fn triplets() -> List<Lane> {
+  message = "AGC CUG GGC AUC CGU AGC CUG GGC AUC CGU AGC CUG GGC AUC CGU AGC CUG GGC AUC CGU CCG"
+  [
+    Lane { name: "A", message, queue: [19, 11, 4] },
+    Lane { name: "B", message, queue: [16, 9, 2] },
+    Lane { name: "C", message, queue: [20, 13, 6] },
+  ]
+}
+
+fn commuters() -> List<Lane> {
+  first = "CUG CGU CUG CGG AUC CGU CUG AGC CCG CGG CUG AUC CGU GGC CUG CGG AUC CUA CGU CUG GGC CGU AGC CUG"
+  second = "GGC AGC GGG AUC GGC AGC CUG GGG AGC AUC GGC UCC CGU GGC CCG AGC GGA AUC CCA GGC AGC CUA GGC CCG AGC AUC GGC AGC"
+  third = "CCG AUC CCG AUU CUG CCG AUC GGC CCA AUU CCG CGU AUC CCC AGC AUU CCG AUC CUG AUA CCG AUC GGC CCG"
+  [
+    Lane { name: "A", message: first, queue: [23, 17, 14, 11, 5] },
+    Lane { name: "B", message: second, queue: [26, 21, 16, 13, 10, 7] },
+    Lane { name: "C", message: third, queue: [22, 13, 10, 7, 2] },
+  ]
+}
+
 // The strands are laid out side by side, along the cell.
 pub fn Lesson.tracks(self, home: Cell) -> List<Track> {
-  lanes = twins()
+  lanes = match self {
+    :rare_word => twins()
+    :rivals => rivals()
+    :roundabout => triplets()
+    :rush_hour => commuters()
+  }
+
   List.filled_by(lanes.size, row => {
     busy = lanes[row].strand(first_id: lanes[..row].sum(lane => lane.queue.size))
     y = (F32(row) + 0.5) * 20 / F32(lanes.size) - 8.5

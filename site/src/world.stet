@@ -1,6 +1,6 @@
 // All that's in the cell, and the step that moves it on. Nothing here needs a GPU or a page.
 import random { Rng }
-import shading { Vec2 }
+import shading { Vec2, smoothstep }
 import ./lessons { Lesson }
 import ./motion/cell { Cell, tick }
 import ./motion/crumb { Crumb }
@@ -8,6 +8,7 @@ import ./motion/curl { Curl }
 import ./motion/ribosome { Ribosome }
 import ./motion/swarm { Swarm }
 import ./rules/code { Bead, Word }
+import ./rules/strand { Reader }
 import ./track { Track }
 import ./traffic
 
@@ -82,10 +83,7 @@ pub fn World.run(edit self, seconds: Int) {
 }
 
 fn World.move_ropes(edit self) {
-  if @grip is some(held) {
-    @tracks[held.spot.track].rope.pull(held.spot.word, held.goal, @cell)
-  }
-
+  @drag()
   time = @time()
   for later in 0..@tracks.size {
     @tracks[later].rope.step(@cell, time)
@@ -93,6 +91,14 @@ fn World.move_ropes(edit self) {
       @tracks[..later][earlier].rope.avoid(edit @tracks[later].rope)
     }
   }
+}
+
+// The pull eases off as readers get squeezed, so that a drag can't crush a strand.
+fn World.drag(edit self) {
+  held = @grip else return
+  tightest = @ribosomes.map(body => body.radius).min() else ribosome.full_radius
+  effort = max(smoothstep(1.3, 1.5, tightest), 0.1)
+  @tracks[held.spot.track].rope.pull(held.spot.word, held.goal, @cell, effort)
 }
 
 fn World.grow_tails(edit self) {
@@ -132,7 +138,7 @@ pub fn World.settle(edit self) {
   seated = @tracks.flat_map(track => track.strand.readers)
   for id in 0..@ribosomes.size {
     edit body = @ribosomes[id]
-    reader = seated.first_where(other => other.id == id)
+    reader: read Reader? = seated.first_where(other => other.id == id)
     if reader is none and body.job is not :idle(_) { body.let_go(@cell) }
 
     lost = body.tail.match_chain(reader?.chain else [], body.at)

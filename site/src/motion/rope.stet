@@ -72,8 +72,8 @@ pub fn Rope.step(edit self, home: Cell, time: F32) {
 
 // Draws one knot toward a goal. The pull is gentler than the push of a neighbor, so that one rope
 // can't be dragged through another.
-pub fn Rope.pull(edit self, held: Size, goal: Vec2, home: Cell) {
-  tug = step_toward(@knots[held], home.confine(goal, margin), 18) - @knots[held]
+pub fn Rope.pull(edit self, held: Size, goal: Vec2, home: Cell, effort: F32 = 1) {
+  tug = step_toward(@knots[held], home.confine(goal, margin), 18 * effort) - @knots[held]
   for k in 0..@knots.size {
     @knots[k] += tug * (if @is_ring { 1 } else { 1 / (1 + F32((k - held).abs()) * 0.4) })
   }
