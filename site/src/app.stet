@@ -3,10 +3,12 @@ import browser
 import gpu
 import graphics
 import shading { vec2 }
+import widgets/shortcuts
+import widgets/tooltips
 import ./drawing/scene
-import ./motion/cell { tick }
+import ./page/controls
 import ./page/lens { Lens }
-import ./world { World }
+import ./page/session
 
 var screen: HTMLCanvasElement? = none
 var has_gpu: Bool? = none
@@ -27,32 +29,36 @@ task find_gpu {
 task play {
   run while @has_gpu == true and @screen is some(canvas)
 
-  var world = World(:rare_word)
-  var last_frame = await Window.next_frame(), unspent = tick / 4
+  var last_frame = await Window.next_frame()
   loop {
     now = await Window.next_frame()
-
-    // Steps are all the same length. A hidden tab gets no frames, so the gap is limited.
-    unspent = min(unspent + F32(now - last_frame) / 1000, 4.25 * tick)
+    session.pass_time(F32(now - last_frame) / 1000)
     last_frame = now
-    while unspent >= tick {
-      world.step()
-      unspent -= tick
-    }
-
     graphics.resize_to_display(canvas)
     window = vec2(F32(canvas.client_width), F32(canvas.client_height))
-    scene.draw(canvas, world, Lens.fit(window, world.cell).camera())
+    scene.draw(canvas, session.world, Lens.fit(window, session.world.cell).camera())
   }
 }
 
 view Page() {
-  <main>
+  var listener = shortcuts.Listener()
+
+  <main
+    class="dark"
+    on.keydown={
+      if @listener.press(event, controls.commands) is some(order) { controls.obey(order) }
+    }
+  >
     <canvas
       role="img"
-      aria-label="A cell, with strands of colored words."
+      aria-label="A cell, in which readers queue along strands of colored words while carriers bring them beads."
       on.mount={@screen = element}
     ></canvas>
-    if @has_gpu == false { <p>"This page needs WebGPU."</p> }
+    <controls.TopBar/>
+    if @has_gpu == false {
+      <p class="alert warning no-gpu">"This page needs WebGPU."</p>
+    }
+    <controls.BottomBar/>
+    <tooltips.Tooltips/>
   </main>
 }

@@ -1,0 +1,49 @@
+// The bars above and below the cell, and the keys that do the same things.
+import icons { Drawing, Icon }
+import widgets/shortcuts { Command }
+import widgets/tabs
+import ../lessons { Lesson }
+import ./session
+
+pub type Order = pause | speed | start_over
+
+pub const commands: List<Command<Order>> = [
+  Command { id: :pause, label: "Pause", keys: "p" },
+  Command { id: :speed, label: "Fast forward", keys: "f" },
+  Command { id: :start_over, label: "Start over", keys: "r" },
+]
+
+pub fn obey(order: Order) {
+  match order {
+    :pause => session.toggle_pause()
+    :speed => session.toggle_speed()
+    :start_over => session.start(session.lesson)
+  }
+}
+
+pub view TopBar() {
+  <header class="top-bar">
+    <h1>"Traffic on the Message"</h1>
+    <tabs.Tabs id="lessons" aria-label="Lessons" items={Lesson.all} selected={session.lesson} on.select={session.start(value)}>
+      view label(lesson) { {lesson.title} }
+    </tabs.Tabs>
+    <tabs.Panel id="lessons" class="hint">{lessons.hint(session.lesson)}</tabs.Panel>
+  </header>
+}
+
+pub view BottomBar() {
+  <footer class="bottom-bar">
+    <div class="row">
+      <OrderButton order={:pause} icon={if session.is_paused { icons.play } else { icons.pause }} aria-pressed={session.is_paused}/>
+      <OrderButton order={:speed} icon={icons.fast_forward} aria-pressed={session.is_fast}/>
+      <OrderButton order={:start_over} icon={icons.rotate_ccw}/>
+    </div>
+  </footer>
+}
+
+view OrderButton(order: Order, icon: Drawing, ...button) {
+  command = commands.first_where(other => other.id == order) else return
+  <button class="ghost icon" aria-label={command.label} data-tip={command.label} data-tip-keys={command.keys.upper_ascii()} on.click={obey(order)} ...>
+    <Icon name={icon}/>
+  </button>
+}
