@@ -2,6 +2,7 @@
 @palette { color: #5aa7ff }
 
 html, body { margin: 0; height: 100%; overflow: hidden; background: #060a18; }
+main { --popover: #0e1836; --card: #0e1836; }
 canvas { position: fixed; inset: 0; width: 100%; height: 100%; touch-action: none; }
 .no-gpu { position: fixed; top: 50%; left: 50%; translate: -50% -50%; }
 

@@ -2,13 +2,14 @@
 import browser
 import gpu
 import graphics
-import shading { vec2 }
 import widgets/shortcuts
 import widgets/tooltips
 import ./drawing/scene
 import ./page/controls
-import ./page/lens { Lens }
+import ./page/hand
+import ./page/picker { Picker }
 import ./page/session
+import ./page/viewport
 
 var screen: HTMLCanvasElement? = none
 var has_gpu: Bool? = none
@@ -35,8 +36,7 @@ task play {
     session.pass_time(F32(now - last_frame) / 1000)
     last_frame = now
     graphics.resize_to_display(canvas)
-    window = vec2(F32(canvas.client_width), F32(canvas.client_height))
-    scene.draw(canvas, session.world, Lens.fit(window, session.world.cell).camera())
+    scene.draw(canvas, session.world, hand.focus, viewport.current.camera())
   }
 }
 
@@ -53,12 +53,18 @@ view Page() {
       role="img"
       aria-label="A cell, in which readers queue along strands of colored words while carriers bring them beads."
       on.mount={@screen = element}
+      on.pointerdown={hand.press(event)}
+      on.pointermove={hand.move(event)}
+      on.pointerup={hand.lift(event)}
+      on.pointercancel={hand.cancel(event)}
+      on.pointerleave={hand.leave()}
     ></canvas>
     <controls.TopBar/>
     if @has_gpu == false {
       <p class="alert warning no-gpu">"This page needs WebGPU."</p>
     }
     <controls.BottomBar/>
+    if session.picked is some(spot) { <Picker spot={spot}/> }
     <tooltips.Tooltips/>
   </main>
 }

@@ -1,8 +1,9 @@
 // These open the page with a GPU. The world is the same on every run, so a test makes a twin of it
 // to learn where each thing should be, and then looks for it in the picture.
-import shading { Vec2 }
+import shading { Vec2, vec2 }
 import test_tabs { BrowserTab, css, open_blank_tab, wait }
 import ./motion/cell { Cell }
+import ./page/lens { Lens }
 import ./world { World }
 
 with test_tabs
@@ -15,9 +16,29 @@ fn open_page() -> BrowserTab {
   tab.add_gpu()
   tab.set_reduced_motion(true)
   tab.resize(800, 560)
+  tab.set_gpu_drawing(false)
   tab.visit("/")
   wait(50ms)
   tab
+}
+
+// Drawing is slow without a real GPU, so it's only turned on for the frames that a test looks at.
+fn look(tab: BrowserTab) {
+  tab.set_gpu_drawing(true)
+  wait(35ms)
+  tab.set_gpu_drawing(false)
+}
+
+fn point_at(tab: BrowserTab, at: Vec2) {
+  pixel = fitted.to_pixel(at).to_f64()
+  tab.point_at(css("canvas"), pixel.x, pixel.y)
+}
+
+fn tap(tab: BrowserTab, at: Vec2) {
+  point_at(tab, at)
+  tab.pointer_down()
+  tab.pointer_up()
+  wait(50ms)
 }
 
 // Whether the picture has about this color at a place in the cell.
@@ -31,6 +52,7 @@ fn shows(tab: BrowserTab, at: Vec2, hex: Int) -> Bool {
 test "each word is drawn at its knot, in the color of its bead" {
   set_time_limit(3m)
   tab = open_page()
+  look(tab)
   knots = World(:rare_word).tracks[1].rope.knots
   for k, hex in [0x45e3cd, 0xffc247, 0xff80b8, 0xa5e35a, 0x5aa7ff] {
     expect shows(tab, knots[k] - vec2(0, 0.29), hex)
@@ -40,6 +62,7 @@ test "each word is drawn at its knot, in the color of its bead" {
 test "each bead's station is drawn in its color" {
   set_time_limit(3m)
   tab = open_page()
+  look(tab)
   stations = World(:rare_word).swarm.stations
   for k, hex in [0xffc247, 0xa5e35a, 0x45e3cd, 0x5aa7ff, 0xb98cff, 0xff80b8] {
     expect shows(tab, stations[k].at, hex)
@@ -50,7 +73,7 @@ test "choosing a lesson shows its hint and its strands" {
   set_time_limit(3m)
   tab = open_page()
   tab.click("Roundabout")
-  wait(50ms)
+  look(tab)
   expect tab.has_text(css(".hint"), "Nine readers")
   expect shows(tab, World(:roundabout).tracks[2].rope.knots[0] - vec2(0, 0.29), 0xff80b8)
 }
@@ -59,10 +82,35 @@ test "without a GPU the page says so, and it draws again when the GPU comes back
   set_time_limit(3m)
   tab = open_page()
   expect not tab.is_visible("This page needs WebGPU.")
-  tab.set_frame_rate(4)
   tab.lose_gpu()
   wait(3s)
   expect tab.is_visible("This page needs WebGPU.")
   wait(5s)
+  look(tab)
   expect shows(tab, World(:rare_word).swarm.stations[0].at, 0xffc247)
+}
+
+test "a word's card offers its synonyms, and swaps it here or throughout" {
+  set_time_limit(3m)
+  tab = open_page()
+  tab.click("Rivals")
+  knots = World(:rivals).tracks[0].rope.knots
+  tap(tab, knots[13])
+  expect tab.texts(css(".picker hgroup > *")) == ["UCA means serine", "Word 14 of strand A"]
+  expect tab.texts(css(".synonym b")) == ["AGC", "UCC", "UCA"]
+  expect tab.texts(css(".synonym span")) == ["36 carriers", "3 carriers", "1 carrier"]
+  expect tab.texts(css(".synonym small"))[0] == "36 free"
+  tab.click(css(".synonym b", text: "UCC"))
+  expect not tab.is_visible(css(".picker"))
+
+  tap(tab, knots[15])
+  tab.click("Swap all 5 on this strand")
+  tab.click(css(".synonym b", text: "AGC"))
+  tap(tab, knots[15])
+  expect tab.is_visible("AGC means serine")
+  tab.click("Next word")
+  tab.click("Next word")
+  expect tab.texts(css(".picker hgroup > *")) == ["UCC means serine", "Word 18 of strand A"]
+  tab.press("escape")
+  expect not tab.is_visible(css(".picker"))
 }

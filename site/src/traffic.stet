@@ -55,7 +55,7 @@ fn move_readers(edit world: World) {
   }
 
   for track in world.tracks {
-    for reader in track.strand.readers { world.ribosomes[reader.id].ride(track.rope, reader.at) }
+    for place, reader in track.strand.readers { world.ribosomes[reader.id].ride(track.rope, reader.at, track.strand.has_room(place)) }
   }
 }
 
@@ -93,8 +93,7 @@ fn hand_over(edit world: World, carrier: Size, reader: Size) {
   outcome = deliver(edit world.swarm.fleet, carrier, edit world.tracks[track].strand, place)
   if outcome is :refused { return }
   world.swarm.swimmers[carrier].errand = :returning
-  world.ribosomes[reader].waited = 0
-  world.ribosomes[reader].job = :reading(1)
+  world.ribosomes[reader].move_on()
   if outcome is :finished(chain) { finish(edit world, reader, track, chain) }
 }
 

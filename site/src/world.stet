@@ -41,7 +41,7 @@ pub fn World.new(lesson: Lesson, home: Cell = Cell {}) -> World {
   }
 
   var world = World { cell: home, tracks, ribosomes, swarm: Swarm(home, edit rng), rng }
-  world.run(6)
+  world.run(10)
   world
 }
 
@@ -50,6 +50,18 @@ pub fn World.new(lesson: Lesson, home: Cell = Cell {}) -> World {
 pub fn World.word_at(self, spot: Spot) -> Word { @tracks[spot.track].strand.words[spot.word] }
 
 pub fn World.position(self, spot: Spot) -> Vec2 { @tracks[spot.track].rope.knots[spot.word] }
+
+// The nearest word, if it's within a reader's height of this point.
+pub fn World.word_near(self, at: Vec2) -> Spot? {
+  var nearest: Spot? = none, least: F32 = 1.9
+  for index, track in @tracks {
+    for word, knot in track.rope.knots {
+      if (knot - at).length() < least { (nearest, least) = (Spot { track: index, word }, (knot - at).length()) }
+    }
+  }
+
+  nearest
+}
 
 // The track that a reader is on, and its place in the queue there. It has to be on one.
 pub fn World.seat_of(self, id: Size) -> (Size, Size) {

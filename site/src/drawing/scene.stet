@@ -8,12 +8,13 @@ import ./carriers
 import ./chains
 import ./cytoplasm
 import ./ink { Figure }
+import ./markers { Focus }
 import ./readers
 import ./stations
 import ./threads
 import ./words
 
-pub fn draw(canvas: HTMLCanvasElement, world: World, camera: Camera2d) {
+pub fn draw(canvas: HTMLCanvasElement, world: World, focus: Focus, camera: Camera2d) {
   (home, time) = (world.cell, world.time())
   clovers = carriers.clovers(world.swarm)
 
@@ -23,12 +24,14 @@ pub fn draw(canvas: HTMLCanvasElement, world: World, camera: Camera2d) {
     pass.camera = camera
     pass.fill(pixel => cytoplasm.color_at(pixel.position_2d(), home, time))
     draw_all(edit pass, clovers.filter(clover => clover.forward < 0.5), blur)
+    draw_all(edit pass, markers.tethers(world), blur)
     draw_all(edit pass, pearls(world), blur)
     draw_all(edit pass, readers.shells(world.ribosomes), blur)
     draw_all(edit pass, world.tracks.flat_map(track => threads.backbone(track.rope)), blur)
     draw_all(edit pass, world.tracks.flat_map(words.tiles), blur)
     draw_all(edit pass, stations.wheels(world.swarm.stations, time), blur)
     draw_all(edit pass, clovers.filter(clover => clover.forward >= 0.5), blur)
+    draw_all(edit pass, markers.halos(world, focus), blur)
   })
 }
 

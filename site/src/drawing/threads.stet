@@ -1,11 +1,11 @@
 // Lines, such as the backbone that a strand's words hang on.
-import shading { Quad, Rgb, Rgba, Vec2, srgb }
+import shading { Quad, Rgb, Rgba, Vec2, modulo, srgb, vec2 }
 import ../motion/rope { Rope }
 import ./ink { Figure }
 
 const backbone_color: Rgb = srgb(0xc9d8ee)
 
-pub data Thread { from: Vec2, to: Vec2, radius: F32 = 0.09, color: Rgba = backbone_color.opaque() }
+pub data Thread { from: Vec2, to: Vec2, radius: F32 = 0.09, color: Rgba = backbone_color.opaque(), is_dotted: Bool = false }
 
 // An open strand has a knob where the readers board, and an arrow where they leave. A loop has a
 // pin at its join.
@@ -38,6 +38,8 @@ pub Thread is Figure {
   fn quad(self) -> Quad { Quad.stroke(@from, @to, @radius + 0.1) }
 
   fn color_at(self, pixel: Vec2, blur: F32) -> Rgba {
-    ink.solid(@color.rgb(), ink.distance_to_line(pixel, @from, @to) - @radius, blur) * @color.a
+    to_dot = if @is_dotted { modulo((pixel - @from).length(), 0.35) - 0.175 } else { 0 }
+    distance = vec2(ink.distance_to_line(pixel, @from, @to), to_dot).length()
+    ink.solid(@color.rgb(), distance - @radius, blur) * @color.a
   }
 }

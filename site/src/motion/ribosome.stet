@@ -23,7 +23,8 @@ pub data Ribosome {
   up: Vec2 = vec2(0, -1),
   tail: Tail = Tail {},
   radius: F32 = full_radius,
-  waited: F32 = 0,
+  waited: F32 = 0,  // Seconds since it last moved.
+  called: F32 = 0,  // How much of that it has had room ahead, and lacked only a carrier.
   assembled: F32 = 0,
   alarm: F32 = 0,
 }
@@ -36,13 +37,20 @@ pub fn Ribosome.is_reading(self) -> Bool { @job is :reading(_) }
 
 pub fn Ribosome.is_stuck(self) -> Bool { @waited > patience }
 
+pub fn Ribosome.is_starved(self) -> Bool { @called > patience }
+
 // Where its chain grows from, which is where a carrier holds out its bead.
 pub fn Ribosome.spout(self) -> Vec2 { @at + @up * 1.3 }
 
 // Leaves its strand, and coasts on a little way.
 pub fn Ribosome.let_go(edit self, home: Cell) {
   @job = :idle(home.confine(@at + @up.perpendicular() * 4.0, 3))
-  @waited = 0
+  (@waited, @called) = (0, 0)
+}
+
+pub fn Ribosome.move_on(edit self) {
+  @job = :reading(1)
+  (@waited, @called) = (0, 0)
 }
 
 pub fn Ribosome.wander(edit self, goal: Vec2, home: Cell, edit rng: Rng) {
@@ -59,7 +67,7 @@ pub fn Ribosome.approach(edit self, rope: Rope) -> Bool {
 }
 
 // Stays on its rope, and slides along it as far as this word.
-pub fn Ribosome.ride(edit self, rope: Rope, word: Size) {
+pub fn Ribosome.ride(edit self, rope: Rope, word: Size, has_room: Bool) {
   :reading(before) = @job else panic("a reader on a strand is reading")
   lag = max(before - slide_speed * tick, 0)
   along = F32(word) - lag
@@ -67,6 +75,7 @@ pub fn Ribosome.ride(edit self, rope: Rope, word: Size) {
   @at = rope.point(along)
   @up = turn_toward(@up, rope.up(along), 20)
   @waited += tick
+  @called = if has_room { @called + tick } else { 0 }
 }
 
 pub fn Ribosome.update_look(edit self) {

@@ -1,7 +1,9 @@
 // The world that the page shows, and its clock. Only this file changes them.
+import ../edits
 import ../lessons { Lesson }
 import ../motion/cell { Cell, tick }
-import ../world { World }
+import ../rules/code { Word }
+import ../world { Spot, World }
 
 const fast_speed = 4
 
@@ -9,6 +11,9 @@ pub var lesson = Lesson.rare_word
 pub var world = World(:rare_word, cell_for_window())
 pub var is_paused = Window.matches_media("(prefers-reduced-motion: reduce)")
 pub var is_fast = false
+
+// The word whose synonyms are on offer.
+pub var picked: Spot? = none
 
 // Seconds that have passed, but don't yet add up to a step.
 var unspent: F32 = tick / 4
@@ -20,6 +25,7 @@ fn cell_for_window() -> Cell {
 
 pub fn start(chosen: Lesson) {
   @lesson = chosen
+  @picked = none
   @world = World(chosen, cell_for_window())
 }
 
@@ -35,4 +41,20 @@ pub fn pass_time(seconds: F32) {
     @unspent -= tick
     for _ in 0..(if @is_fast { fast_speed } else { 1 }) { @world.step() }
   }
+}
+
+// ## Editing
+
+pub fn pick(spot: Spot?) { @picked = spot }
+
+pub fn pick_neighbor(step: Int) {
+  spot = @picked else return
+  length = @world.tracks[spot.track].strand.words.size
+  @picked = Spot { ..spot, word: (spot.word + step).floor_mod(length) }
+}
+
+// The card closes, so that the student can see what happens.
+pub fn swap_word(spot: Spot, word: Word, is_throughout: Bool) {
+  if is_throughout { edits.swap_throughout(edit @world, spot, word) } else { edits.swap_word(edit @world, spot, word) }
+  @picked = none
 }

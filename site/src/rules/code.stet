@@ -1,12 +1,12 @@
 // A small part of the genetic code: six beads (amino acids), with three words (codons) for each.
 
-pub table Bead | title: Str   | is_oily: Bool {
-  leucine      | "Leucine"    | true
-  isoleucine   | "Isoleucine" | true
-  glycine      | "Glycine"    | false
-  arginine     | "Arginine"   | false
-  proline      | "Proline"    | false
-  serine       | "Serine"     | false
+pub table Bead | is_oily: Bool {
+  leucine      | true
+  isoleucine   | true
+  glycine      | false
+  arginine     | false
+  proline      | false
+  serine       | false
 }
 
 // How many carriers the cell has for a word.

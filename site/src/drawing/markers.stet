@@ -1,0 +1,71 @@
+// Rings and dotted lines that explain the traffic, and show what a tap would do.
+import shading { Quad, Rgb, Rgba, Vec2, fract, white }
+import ../world { Spot, World }
+import ./ink { Figure }
+import ./threads { Thread }
+
+// What the student is attending to.
+pub data Focus { word: Spot? = none }
+
+pub data Halo { at: Vec2, radius: F32, color: Rgba }
+
+pub fn halos(world: World, focus: Focus) -> List<Halo> {
+  spot = focus.word else return ripples(world)
+  ripples(world) + rings(world, spot)
+}
+
+// A ring on the word, and one on each of its carriers.
+fn rings(world: World, spot: Spot) -> List<Halo> {
+  word = world.word_at(spot)
+  var found: List<Halo> = [Halo { at: world.position(spot), radius: 0.85, color: white.opaque() }]
+  for id, swimmer in world.swarm.swimmers {
+    if world.swarm.fleet.carriers[id].kind != word { continue }
+    found.push(Halo { at: swimmer.at + swimmer.up * 0.35, radius: 0.7, color: ink.bead_color(word.bead).with_alpha(0.7) })
+  }
+
+  found
+}
+
+// The words where a jam starts: the reader has room ahead, but has waited long for a carrier.
+fn bottlenecks(world: World) -> List<Spot> {
+  var found = List<Spot>()
+  for index, track in world.tracks {
+    for reader in track.strand.readers {
+      if world.ribosomes[reader.id].is_starved() { found.push(Spot { track: index, word: reader.at }) }
+    }
+  }
+
+  found
+}
+
+// A reader at a bottleneck calls out, in the color of the bead that it needs.
+fn ripples(world: World) -> List<Halo> {
+  spread = fract(world.time() * 0.7)
+  bottlenecks(world).map(spot => {
+    color = ink.bead_color(world.word_at(spot).bead).with_alpha((1 - spread).powi(2))
+    Halo { at: world.position(spot), radius: 0.8 + spread * 2, color }
+  })
+}
+
+// Dotted lines from each bottleneck to the few carriers that could clear it.
+pub fn tethers(world: World) -> List<Thread> {
+  var found = List<Thread>()
+  for spot in bottlenecks(world) {
+    word = world.word_at(spot)
+    for id, swimmer in world.swarm.swimmers {
+      if word.supply == :plentiful or world.swarm.fleet.carriers[id].kind != word { continue }
+      color = ink.bead_color(word.bead).with_alpha(0.7)
+      found.push(Thread { from: world.position(spot), to: swimmer.at, radius: 0.05, color, is_dotted: true })
+    }
+  }
+
+  found
+}
+
+pub Halo is Figure {
+  fn quad(self) -> Quad { Quad.square(@at, @radius + 0.2) }
+
+  fn color_at(self, pixel: Vec2, blur: F32) -> Rgba {
+    ink.solid(@color.rgb(), ((pixel - @at).length() - @radius).abs() - 0.045, blur) * @color.a
+  }
+}

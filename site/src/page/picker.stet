@@ -1,0 +1,57 @@
+// The card that opens on a word, and offers its synonyms.
+import icons { Icon }
+import widgets/floating
+import ../drawing/ink
+import ../rules/code { Word }
+import ../world { Spot }
+import ./session
+import ./viewport
+
+var swaps_throughout = true
+
+pub view Picker(spot: Spot) {
+  // The card stays where it opened, so that its buttons hold still while the strand sways.
+  var anchor = viewport.current.to_pixel(session.world.position(spot)).to_f64()
+  live word = session.world.word_at(spot)
+  live repeats = session.world.tracks[spot.track].strand.words.count(other => other == @word)
+
+  <floating.Panel
+    id="picker"
+    anchor={:point(@anchor.x, @anchor.y)}
+    placement={floating.Placement { align: :center, gap: 44 }}
+    on.dismiss={session.pick(none)}
+  >
+    <div class="picker" role="dialog" aria-label="Synonyms" on.keydown.escape={session.pick(none)}>
+      <header>
+        <hgroup>
+          <h2>"{@word.spelling()} means {@word.bead.name}"</h2>
+          <p>"Word {spot.word + 1} of strand {session.world.tracks[spot.track].name}"</p>
+        </hgroup>
+        <button class="ghost icon small" aria-label="Previous word" on.click={session.pick_neighbor(-1)}><Icon name={icons.chevron_left}/></button>
+        <button class="ghost icon small" aria-label="Next word" on.click={session.pick_neighbor(1)}><Icon name={icons.chevron_right}/></button>
+      </header>
+      for synonym in @word.synonyms() {
+        <Synonym word={synonym} aria-pressed={synonym == @word} on.click={session.swap_word(spot, synonym, @swaps_throughout)}/>
+      }
+      if @repeats > 1 {
+        <label><input type="checkbox" checked={edit @swaps_throughout}/>"Swap all {@repeats} on this strand"</label>
+      }
+    </div>
+  </floating.Panel>
+}
+
+view Synonym(word: Word, ...button) {
+  live free = session.world.swarm.free_carriers(word).size
+
+  <button class="synonym" ...>
+    <WordTile word={word}/>
+    <span>{word.supply.carriers.with_noun("carrier", "carriers")}</span>
+    <small class="muted">"{@free} free"</small>
+  </button>
+}
+
+// A word as it looks on a strand.
+pub view WordTile(word: Word) {
+  hex = ink.bead_hex(word.bead)
+  <b class="word word-{word.supply.name}" style.background-color="rgb({hex >> 16} {(hex >> 8) & 255} {hex & 255})">{word.spelling()}</b>
+}
