@@ -4,6 +4,9 @@
 html, body { margin: 0; height: 100%; overflow: hidden; background: #060a18; }
 main { --popover: #0e1836; --card: #0e1836; }
 canvas { position: fixed; inset: 0; width: 100%; height: 100%; touch-action: none; }
+canvas.pointing { cursor: pointer; }
+canvas.dragging { cursor: grabbing; }
+.toasts { --toasts-inset: auto 1rem 4rem auto; }
 .no-gpu { position: fixed; top: 50%; left: 50%; translate: -50% -50%; }
 
 /* The bars lie over the canvas. page/lens.stet leaves room for them. */

@@ -2,7 +2,9 @@
 import browser
 import gpu
 import graphics
+import extra/gestures
 import widgets/shortcuts
+import widgets/toasts
 import widgets/tooltips
 import ./drawing/scene
 import ./page/controls
@@ -58,6 +60,9 @@ view Page() {
       on.pointerup={hand.lift(event)}
       on.pointercancel={hand.cancel(event)}
       on.pointerleave={hand.leave()}
+      on.wheel.prevent={viewport.follow(gestures.wheel(event, always_zooms: true))}
+      class.pointing={hand.focus is not :nothing}
+      class.dragging={session.world.grip is not none}
     ></canvas>
     <controls.TopBar/>
     if @has_gpu == false {
@@ -65,6 +70,7 @@ view Page() {
     }
     <controls.BottomBar/>
     if session.picked is some(spot) { <Picker spot={spot}/> }
+    <toasts.ToastList/>
     <tooltips.Tooltips/>
   </main>
 }

@@ -114,3 +114,73 @@ test "a word's card offers its synonyms, and swaps it here or throughout" {
   tab.press("escape")
   expect not tab.is_visible(css(".picker"))
 }
+
+// Which word of which strand is at a place, as its card says.
+fn word_at(tab: BrowserTab, at: Vec2) -> Text {
+  tab.click("Swap")
+  tap(tab, at)
+  said = tab.texts(css(".picker p")).join("")
+  tab.press("escape")
+  said
+}
+
+test "the scissors show where they'll cut, cut there, and say why when they can't" {
+  set_time_limit(3m)
+  tab = open_page()
+  rope = World(:rare_word).tracks[1].rope
+  tab.click("Cut")
+  tap(tab, rope.point(1))
+  expect tab.has_text(css(".toast"), "too near the end")
+  point_at(tab, rope.point(9.3))
+  look(tab)
+  expect shows(tab, rope.point(9.5) - rope.up(9.5) * 1.3, 0xffffff)
+  tap(tab, rope.point(9.3))
+  expect word_at(tab, rope.point(9)) == "Word 10 of strand B"
+  expect word_at(tab, rope.point(10)) == "Word 1 of strand C"
+}
+
+test "the loop tool closes a strand, and a word's card opens it again" {
+  set_time_limit(3m)
+  tab = open_page()
+  knot = World(:rare_word).tracks[0].rope.knots[5]
+  tab.press("l")
+  tap(tab, knot)
+  tab.press("s")
+  tap(tab, knot)
+  tab.click("Open the loop")
+  tap(tab, knot)
+  expect tab.is_visible("Make a loop")
+}
+
+test "dropping a strand's end on another's start joins them" {
+  set_time_limit(3m)
+  tab = open_page()
+  rope = World(:rare_word).tracks[0].rope
+  tap(tab, rope.point(10))
+  tab.click("Cut before it")
+  expect word_at(tab, rope.point(12)) == "Word 3 of strand C"
+  point_at(tab, rope.point(9))
+  tab.pointer_down()
+  point_at(tab, rope.point(11))
+  tab.pointer_up()
+  expect word_at(tab, rope.point(12)) == "Word 13 of strand A"
+}
+
+test "a pinch zooms in, and a tap still finds the word that's under it" {
+  set_time_limit(3m)
+  tab = open_page()
+  middle = fitted.origin.to_f64()
+  for finger, side in [-1.0, 1.0] {
+    tab.finger_down(css("canvas"), middle.x + side * 50.0, middle.y, finger: finger + 1)
+  }
+
+  for finger, side in [-1.0, 1.0] {
+    tab.finger_move(css("canvas"), middle.x + side * 100.0, middle.y, finger: finger + 1)
+  }
+
+  for finger in 1..=2 { tab.finger_up(finger: finger) }
+  knot = World(:rare_word).tracks[0].rope.knots[24]
+  look(tab)
+  expect shows(tab, (knot - vec2(0, 0.29)) * 2.0, 0x45e3cd)
+  expect word_at(tab, knot * 2.0) == "Word 25 of strand A"
+}

@@ -1,8 +1,7 @@
 // What a student can do to the strands. Each edit changes a strand and its rope together.
-import shading { Vec2 }
 import ./rules/code { Word }
 import ./track { Track }
-import ./world { Spot, World }
+import ./world { Grip, Spot, World }
 
 // These limits come from the room that there is in the cell, and not from the rules.
 const most_strands = 8
@@ -57,15 +56,13 @@ pub fn join(edit world: World, front: Size, back: Size) {
   world.settle()
 }
 
-// The track whose start a held word would be joined to, if it were dropped at this point. Only the
-// last word of an open strand can be joined to anything.
-pub fn partner(world: World, held: Spot, at: Vec2) -> Size? {
-  ours = world.tracks[held.track].strand
-  if ours.is_loop or held.word != ours.words.size - 1 { return none }
-  if (world.position(held) - at).length() > joining_reach * 2.5 { return none }
-  world.tracks.find_where(
-    other => not other.strand.is_loop and (other.rope.knots[0] - at).length() < joining_reach
-  )
+// The track whose start a held strand would be joined to, if it were dropped now. It has to be held
+// by its end, and that end has to have been brought close.
+pub fn partner(world: World, held: Grip) -> Size? {
+  ours = world.tracks[held.spot.track].strand
+  if ours.is_loop or held.spot.word < ours.words.size - 2 { return none }
+  if (world.position(held.spot) - held.goal).length() > 2 * joining_reach { return none }
+  world.tracks.find_where(other => not other.strand.is_loop and (other.rope.knots[0] - held.goal).length() < joining_reach)
 }
 
 // Swaps the word at this spot wherever it comes in its strand.

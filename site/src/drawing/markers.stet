@@ -1,16 +1,17 @@
 // Rings and dotted lines that explain the traffic, and show what a tap would do.
 import shading { Quad, Rgb, Rgba, Vec2, fract, white }
+import ../edits
 import ../world { Spot, World }
 import ./ink { Figure }
 import ./threads { Thread }
 
 // What the student is attending to.
-pub data Focus { word: Spot? = none }
+pub type Focus = nothing | word(Spot) | gap(before: Spot) | ends(track: Size)
 
 pub data Halo { at: Vec2, radius: F32, color: Rgba }
 
 pub fn halos(world: World, focus: Focus) -> List<Halo> {
-  spot = focus.word else return ripples(world)
+  :word(spot) = focus else return ripples(world)
   ripples(world) + rings(world, spot)
 }
 
@@ -60,6 +61,32 @@ pub fn tethers(world: World) -> List<Thread> {
   }
 
   found
+}
+
+// A line where a cut would fall, or between the ends that would be joined.
+pub fn guide(world: World, focus: Focus) -> List<Thread> {
+  if world.grip is some(held) and edits.partner(world, held) is some(back) {
+    return [bridge(world, held.spot.track, back)]
+  }
+
+  match focus {
+    :gap(spot) => [blade(world, spot)]
+    :ends(track) if world.tracks[track].strand.is_loop => [blade(world, Spot { track, word: 0 })]
+    :ends(track) => [bridge(world, track, track)]
+    else => []
+  }
+}
+
+fn blade(world: World, before: Spot) -> Thread {
+  rope = world.tracks[before.track].rope
+  along = F32(before.word) - 0.5
+  reach = rope.up(along) * 1.5
+  Thread { from: rope.point(along) - reach, to: rope.point(along) + reach, radius: 0.07, color: white.opaque() }
+}
+
+fn bridge(world: World, front: Size, back: Size) -> Thread {
+  knots = world.tracks[front].rope.knots
+  Thread { from: knots[knots.size - 1], to: world.tracks[back].rope.knots[0], is_dotted: true }
 }
 
 pub Halo is Figure {

@@ -32,6 +32,7 @@ pub fn draw(canvas: HTMLCanvasElement, world: World, focus: Focus, camera: Camer
     draw_all(edit pass, stations.wheels(world.swarm.stations, time), blur)
     draw_all(edit pass, clovers.filter(clover => clover.forward >= 0.5), blur)
     draw_all(edit pass, markers.halos(world, focus), blur)
+    draw_all(edit pass, markers.guide(world, focus), blur)
   })
 }
 

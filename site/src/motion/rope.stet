@@ -42,6 +42,13 @@ pub fn Rope.up(self, along: F32) -> Vec2 {
   vec2(forward.y, -forward.x) * @winding
 }
 
+// Of the gaps on either side of a knot, the one that's nearer to a point. A gap has the number of
+// the knot after it.
+pub fn Rope.gap_beside(self, k: Size, at: Vec2) -> Size {
+  is_ahead = (at - @knots[k]).dot(@knot(k + 1) - @knot(k - 1)) > 0
+  if is_ahead { min(k + 1, @knots.size - 1) } else { k }
+}
+
 // The way for something to leave the last knot: straight on, or outward from a ring.
 pub fn Rope.exit(self) -> Vec2 {
   last = @knots.size - 1

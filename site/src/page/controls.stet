@@ -3,11 +3,15 @@ import icons { Drawing, Icon }
 import widgets/shortcuts { Command }
 import widgets/tabs
 import ../lessons { Lesson }
+import ./hand { Tool }
 import ./session
 
-pub type Order = pause | speed | start_over
+pub type Order = use(Tool) | pause | speed | start_over
 
 pub const commands: List<Command<Order>> = [
+  Command { id: :use(:swapping), label: "Tap a word to swap it", keys: "s" },
+  Command { id: :use(:cutting), label: "Tap between words to cut", keys: "c" },
+  Command { id: :use(:looping), label: "Tap a strand to loop or unloop it", keys: "l" },
   Command { id: :pause, label: "Pause", keys: "p" },
   Command { id: :speed, label: "Fast forward", keys: "f" },
   Command { id: :start_over, label: "Start over", keys: "r" },
@@ -15,6 +19,7 @@ pub const commands: List<Command<Order>> = [
 
 pub fn obey(order: Order) {
   match order {
+    :use(tool) => hand.choose(tool)
     :pause => session.toggle_pause()
     :speed => session.toggle_speed()
     :start_over => session.start(session.lesson)
@@ -33,6 +38,11 @@ pub view TopBar() {
 
 pub view BottomBar() {
   <footer class="bottom-bar">
+    <div class="segmented" role="group" aria-label="Tools">
+      <OrderButton order={:use(:swapping)} icon={icons.arrow_left_right} caption="Swap" aria-pressed={hand.tool == :swapping}/>
+      <OrderButton order={:use(:cutting)} icon={icons.scissors} caption="Cut" aria-pressed={hand.tool == :cutting}/>
+      <OrderButton order={:use(:looping)} icon={icons.circle_dashed} caption="Loop" aria-pressed={hand.tool == :looping}/>
+    </div>
     <div class="row">
       <OrderButton order={:pause} icon={if session.is_paused { icons.play } else { icons.pause }} aria-pressed={session.is_paused}/>
       <OrderButton order={:speed} icon={icons.fast_forward} aria-pressed={session.is_fast}/>
@@ -41,9 +51,9 @@ pub view BottomBar() {
   </footer>
 }
 
-view OrderButton(order: Order, icon: Drawing, ...button) {
+view OrderButton(order: Order, icon: Drawing, caption: Str? = none, ...button) {
   command = commands.first_where(other => other.id == order) else return
-  <button class="ghost icon" aria-label={command.label} data-tip={command.label} data-tip-keys={command.keys.upper_ascii()} on.click={obey(order)} ...>
-    <Icon name={icon}/>
+  <button class={if caption is none { "ghost icon" } else { "" }} aria-label={caption else command.label} data-tip={command.label} data-tip-keys={command.keys.upper_ascii()} on.click={obey(order)} ...>
+    <Icon name={icon}/>{caption else ""}
   </button>
 }

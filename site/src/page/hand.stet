@@ -1,35 +1,75 @@
-// What the pointer does on the canvas.
+// What the pointer does on the canvas. A tap uses the chosen tool. A drag moves a strand if it
+// starts on one, and otherwise moves the view.
 import extra/gestures
 import shading { Vec2, vec2 }
 import ../drawing/markers { Focus }
-import ../world { Spot }
+import ../world { Grip, Spot }
 import ./session
 import ./viewport
 
+pub type Tool = swapping | cutting | looping
+
+pub var tool = Tool.swapping
 var pointers = gestures.Pointers.new()
 
 // The pixel that a mouse is over.
 var hovering: Vec2? = none
 
-live hovered: Spot? = if @hovering is some(pixel) { session.world.word_near(viewport.current.to_cell(pixel)) } else { none }
+// Where the pointer went down in the cell, until it has moved far enough to be a drag.
+var pressed_at: Vec2? = none
 
-pub live focus = Focus { word: if session.picked is some(spot) { spot } else { @hovered } }
+pub live focus: Focus = match (session.picked, @hovering) {
+  (some(spot), _) => :word(spot)
+  (none, some(pixel)) if session.world.grip is none => target(viewport.current.to_cell(pixel))
+  else => :nothing
+}
+
+pub fn choose(chosen: Tool) {
+  @tool = chosen
+  session.pick(none)
+}
+
+// What a tap at this place would act on.
+fn target(at: Vec2) -> Focus {
+  spot = session.world.word_near(at) else return :nothing
+  match @tool {
+    :swapping => :word(spot)
+    :cutting => :gap(Spot { ..spot, word: session.world.tracks[spot.track].rope.gap_beside(spot.word, at) })
+    :looping => :ends(spot.track)
+  }
+}
 
 fn pixel_of(event: PointerEvent) -> Vec2 { vec2(F32(event.x), F32(event.y)) }
 
 fn place_of(event: PointerEvent) -> Vec2 { viewport.current.to_cell(pixel_of(event)) }
 
-pub fn press(event: PointerEvent) { @pointers.press(event) }
+pub fn press(event: PointerEvent) {
+  @pointers.press(event)
+  @pressed_at = if @pointers.count() == 1 { place_of(event) } else { none }
+  session.hold(none)
+}
 
 pub fn move(event: PointerEvent) {
   @hovering = if event.touch { none } else { pixel_of(event) }
-  _ = @pointers.move(event)
+  motion = @pointers.move(event) else return
+  held = if @pressed_at.take() is some(at) { session.world.word_near(at) } else { session.world.grip?.spot }
+  if held is some(spot) { session.hold(Grip { spot, goal: place_of(event) }) } else { viewport.follow(motion) }
 }
 
 pub fn lift(event: PointerEvent) {
-  if @pointers.lift(event) { session.pick(session.world.word_near(place_of(event))) }
+  is_tap = @pointers.lift(event)
+  if not is_tap { return session.release() }
+  match target(place_of(event)) {
+    :nothing => session.pick(none)
+    :word(spot) => session.pick(spot)
+    :gap(spot) => session.cut(spot)
+    :ends(track) => session.toggle_loop(track)
+  }
 }
 
-pub fn cancel(event: PointerEvent) { @pointers.cancel(event) }
+pub fn cancel(event: PointerEvent) {
+  @pointers.cancel(event)
+  session.hold(none)
+}
 
 pub fn leave() { @hovering = none }

@@ -18,6 +18,11 @@ pub fn Lens.fit(window: Vec2, home: Cell) -> Lens {
   }
 }
 
+// Enlarges the picture about the window's top left corner, and then shifts it by some pixels.
+pub fn Lens.zoomed(self, factor: F32, shift: Vec2) -> Lens {
+  Lens { window: @window, origin: @origin * factor + shift, scale: @scale * factor }
+}
+
 pub fn Lens.to_pixel(self, at: Vec2) -> Vec2 { @origin + at * @scale }
 
 pub fn Lens.to_cell(self, pixel: Vec2) -> Vec2 { (pixel - @origin) / @scale }

@@ -1,5 +1,5 @@
 .picker { display: grid; gap: 0.35rem; width: 17.5rem; padding: 0.4rem; }
-header { display: flex; align-items: center; }
+header, footer { display: flex; align-items: center; justify-content: space-between; }
 hgroup { flex: 1; }
 h2 { margin: 0; font-size: 1rem; }
 p { margin: 0; font-size: 0.8rem; }

@@ -36,6 +36,13 @@ pub view Picker(spot: Spot) {
       if @repeats > 1 {
         <label><input type="checkbox" checked={edit @swaps_throughout}/>"Swap all {@repeats} on this strand"</label>
       }
+      <footer>
+        <button class="ghost small" on.click={session.cut(spot)}><Icon name={icons.scissors}/>"Cut before it"</button>
+        <button class="ghost small" on.click={session.toggle_loop(spot.track)}>
+          <Icon name={icons.circle_dashed}/>
+          if session.world.tracks[spot.track].strand.is_loop { "Open the loop" } else { "Make a loop" }
+        </button>
+      </footer>
     </div>
   </floating.Panel>
 }

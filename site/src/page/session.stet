@@ -1,9 +1,10 @@
 // The world that the page shows, and its clock. Only this file changes them.
+import widgets/toasts
 import ../edits
 import ../lessons { Lesson }
 import ../motion/cell { Cell, tick }
 import ../rules/code { Word }
-import ../world { Spot, World }
+import ../world { Grip, Spot, World }
 
 const fast_speed = 4
 
@@ -57,4 +58,26 @@ pub fn pick_neighbor(step: Int) {
 pub fn swap_word(spot: Spot, word: Word, is_throughout: Bool) {
   if is_throughout { edits.swap_throughout(edit @world, spot, word) } else { edits.swap_word(edit @world, spot, word) }
   @picked = none
+}
+
+pub fn cut(spot: Spot) {
+  @picked = none
+  edits.cut(edit @world, spot) catch refusal { toasts.show(refusal.reason) }
+}
+
+pub fn toggle_loop(track: Size) {
+  if @world.tracks[track].strand.is_loop { cut(Spot { track, word: 0 }) } else { join(track, track) }
+}
+
+fn join(front: Size, back: Size) {
+  @picked = none
+  edits.join(edit @world, front, back) catch refusal { toasts.show(refusal.reason) }
+}
+
+pub fn hold(grip: Grip?) { @world.grip = grip }
+
+// A strand's end that's dropped on a start is joined to it.
+pub fn release() {
+  held = @world.grip.take() else return
+  if edits.partner(@world, held) is some(back) { join(held.spot.track, back) }
 }

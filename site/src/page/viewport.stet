@@ -1,11 +1,13 @@
 // The part of the cell that the window shows.
+import extra/gestures
 import shading { Vec2, vec2 }
 import ./lens { Lens }
 import ./session
 
 var window = window_size()
+var zoom = gestures.Placement {}
 
-pub live current = Lens.fit(@window, session.world.cell)
+pub live current = Lens.fit(@window, session.world.cell).zoomed(F32(@zoom.scale), vec2(F32(@zoom.x), F32(@zoom.y)))
 
 fn window_size() -> Vec2 {
   (width, height) = Window.size()
@@ -17,4 +19,11 @@ task follow_window {
     await Window.wait_for(["resize"])
     @window = window_size()
   }
+}
+
+// Pans and zooms, but never past the edges of the whole view.
+pub fn follow(motion: gestures.Motion) {
+  @zoom.follow(motion, min_scale: 1.0, max_scale: 5.0)
+  spare = @window.to_f64() * (@zoom.scale - 1.0)
+  (@zoom.x, @zoom.y) = (@zoom.x.clamp(-spare.x, 0.0), @zoom.y.clamp(-spare.y, 0.0))
 }
