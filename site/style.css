@@ -29,6 +29,7 @@ canvas.dragging { cursor: grabbing; }
 
 @media (max-width: 700px), (max-height: 480px) {
   .top-bar, .bottom-bar { gap: 0.15rem 0.25rem; padding: 0.35rem 0.6rem; }
+  .bottom-bar { flex-wrap: wrap; }
   .top-bar h1 { font-size: 1rem; }
   .hint { font-size: 0.8rem; line-height: 1.3; }
 }

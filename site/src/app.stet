@@ -11,6 +11,7 @@ import ./page/controls
 import ./page/hand
 import ./page/picker { Picker }
 import ./page/session
+import ./page/tags { Tags }
 import ./page/viewport
 
 var screen: HTMLCanvasElement? = none
@@ -65,6 +66,7 @@ view Page() {
       class.dragging={session.world.grip is not none}
     ></canvas>
     <controls.TopBar/>
+    if @has_gpu == true { <Tags/> }
     if @has_gpu == false {
       <p class="alert warning no-gpu">"This page needs WebGPU."</p>
     }

@@ -184,3 +184,23 @@ test "a pinch zooms in, and a tap still finds the word that's under it" {
   expect shows(tab, (knot - vec2(0, 0.29)) * 2.0, 0x45e3cd)
   expect word_at(tab, knot * 2.0) == "Word 25 of strand A"
 }
+
+test "the tags show the jam, and show it gone once the rare word has been swapped" {
+  set_time_limit(5m)
+  tab = open_page()
+  twin = World(:rare_word)
+  expect twin.tracks.map(lane => lane.tally.total) == [1, 3]
+  expect tab.texts(css(".tag > *")) == ["A", "3/min", "7 stuck", "B", "9/min"]
+  expect tab.texts(css(".total")) == ["12 chains a minute"]
+  tab.click(css(".tag b", text: "A"))
+  expect tab.is_visible("AGG means arginine")
+  tab.click(css(".synonym b", text: "CGU"))
+  tab.set_frame_rate(15)
+  tab.click("Pause")
+  tab.click("Fast forward")
+  wait(20s)
+  expect tab.texts(css(".rate")).count(rate => (rate.cut('/').0.to_int() else 0) >= 8) == 2
+  expect tab.count(css(".stuck")) == 0
+  tab.click("Start over")
+  expect tab.is_visible("7 stuck")
+}

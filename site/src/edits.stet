@@ -62,7 +62,9 @@ pub fn partner(world: World, held: Grip) -> Size? {
   ours = world.tracks[held.spot.track].strand
   if ours.is_loop or held.spot.word < ours.words.size - 2 { return none }
   if (world.position(held.spot) - held.goal).length() > 2 * joining_reach { return none }
-  world.tracks.find_where(other => not other.strand.is_loop and (other.rope.knots[0] - held.goal).length() < joining_reach)
+  world.tracks.find_where(
+    other => not other.strand.is_loop and (other.rope.knots[0] - held.goal).length() < joining_reach
+  )
 }
 
 // Swaps the word at this spot wherever it comes in its strand.

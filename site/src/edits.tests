@@ -1,12 +1,13 @@
 import ./rules/code
+import ./tally { Tally }
 
 const rare_spot = Spot { track: 0, word: 21 }
 
 // How many chains each strand finishes in the next two minutes.
 fn output(edit world: World) -> List<Int> {
-  for edit lane in world.tracks { lane.chains_made = 0 }
+  for edit lane in world.tracks { lane.tally = Tally() }
   world.run(120)
-  world.tracks.map(lane => lane.chains_made)
+  world.tracks.map(lane => lane.tally.total)
 }
 
 test "a plentiful synonym dissolves the jam, and the chains come out the same" {

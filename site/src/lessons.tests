@@ -1,14 +1,15 @@
 // Each lesson has to do what its hint promises.
 import ./edits
 import ./rules/code { Word }
+import ./tally { Tally }
 import ./world { Spot, World }
 
 // How many chains each strand finishes in three minutes, once the traffic has settled.
 fn output(edit world: World) -> List<Int> {
   world.run(60)
-  for edit lane in world.tracks { lane.chains_made = 0 }
+  for edit lane in world.tracks { lane.tally = Tally() }
   world.run(180)
-  world.tracks.map(lane => lane.chains_made)
+  world.tracks.map(lane => lane.tally.total)
 }
 
 fn rivals_with(word: Word) -> List<Int> {

@@ -1,9 +1,10 @@
 // A strand together with its shape in the water.
 import ./motion/rope { Rope }
 import ./rules/strand { Strand }
+import ./tally { Tally }
 
 // The rope has a knot for each of the strand's words.
-pub data Track { name: Text, strand: Strand, rope: Rope, chains_made: Int = 0 }
+pub data Track { name: Text, strand: Strand, rope: Rope, tally: Tally = Tally() }
 
 // Returns the piece that starts at this word.
 pub fn Track.cut(edit self, at: Size, name: Str) -> Track {

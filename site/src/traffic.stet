@@ -15,6 +15,7 @@ pub const dock_height: F32 = 0.6
 const lap_chance = 0.8
 
 pub fn step(edit world: World) {
+  for edit track in world.tracks { track.tally.step() }
   summon_reader(edit world)
   move_readers(edit world)
   world.swarm.dispatch(calls(world))
@@ -55,7 +56,9 @@ fn move_readers(edit world: World) {
   }
 
   for track in world.tracks {
-    for place, reader in track.strand.readers { world.ribosomes[reader.id].ride(track.rope, reader.at, track.strand.has_room(place)) }
+    for place, reader in track.strand.readers {
+      world.ribosomes[reader.id].ride(track.rope, reader.at, track.strand.has_room(place))
+    }
   }
 }
 
@@ -101,7 +104,7 @@ fn finish(edit world: World, reader: Size, track: Size, chain: [Bead]) {
   var whole = replace(edit world.ribosomes[reader].tail, Tail {})
   _ = whole.match_chain(chain, world.ribosomes[reader].spout())
   world.curls.push(Curl(whole.links, push: world.tracks[track].rope.exit() * 2.2))
-  world.tracks[track].chains_made += 1
+  world.tracks[track].tally.add_chain()
   if world.tracks[track].rope.is_linked and world.rng.chance(lap_chance) {
     board(edit world, reader, track, lag: 1)
   } else {

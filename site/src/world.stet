@@ -56,7 +56,9 @@ pub fn World.word_near(self, at: Vec2) -> Spot? {
   var nearest: Spot? = none, least: F32 = 1.9
   for index, track in @tracks {
     for word, knot in track.rope.knots {
-      if (knot - at).length() < least { (nearest, least) = (Spot { track: index, word }, (knot - at).length()) }
+      if (knot - at).length() < least {
+        (nearest, least) = (Spot { track: index, word }, (knot - at).length())
+      }
     }
   }
 

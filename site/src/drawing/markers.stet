@@ -21,7 +21,11 @@ fn rings(world: World, spot: Spot) -> List<Halo> {
   var found: List<Halo> = [Halo { at: world.position(spot), radius: 0.85, color: white.opaque() }]
   for id, swimmer in world.swarm.swimmers {
     if world.swarm.fleet.carriers[id].kind != word { continue }
-    found.push(Halo { at: swimmer.at + swimmer.up * 0.35, radius: 0.7, color: ink.bead_color(word.bead).with_alpha(0.7) })
+    found.push(Halo {
+      at: swimmer.at + swimmer.up * 0.35,
+      radius: 0.7,
+      color: ink.bead_color(word.bead).with_alpha(0.7),
+    })
   }
 
   found
@@ -32,7 +36,9 @@ fn bottlenecks(world: World) -> List<Spot> {
   var found = List<Spot>()
   for index, track in world.tracks {
     for reader in track.strand.readers {
-      if world.ribosomes[reader.id].is_starved() { found.push(Spot { track: index, word: reader.at }) }
+      if world.ribosomes[reader.id].is_starved() {
+        found.push(Spot { track: index, word: reader.at })
+      }
     }
   }
 
@@ -56,7 +62,13 @@ pub fn tethers(world: World) -> List<Thread> {
     for id, swimmer in world.swarm.swimmers {
       if word.supply == :plentiful or world.swarm.fleet.carriers[id].kind != word { continue }
       color = ink.bead_color(word.bead).with_alpha(0.7)
-      found.push(Thread { from: world.position(spot), to: swimmer.at, radius: 0.05, color, is_dotted: true })
+      found.push(Thread {
+        from: world.position(spot),
+        to: swimmer.at,
+        radius: 0.05,
+        color,
+        is_dotted: true,
+      })
     }
   }
 
@@ -81,7 +93,12 @@ fn blade(world: World, before: Spot) -> Thread {
   rope = world.tracks[before.track].rope
   along = F32(before.word) - 0.5
   reach = rope.up(along) * 1.5
-  Thread { from: rope.point(along) - reach, to: rope.point(along) + reach, radius: 0.07, color: white.opaque() }
+  Thread {
+    from: rope.point(along) - reach,
+    to: rope.point(along) + reach,
+    radius: 0.07,
+    color: white.opaque(),
+  }
 }
 
 fn bridge(world: World, front: Size, back: Size) -> Thread {

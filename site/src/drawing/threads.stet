@@ -5,7 +5,13 @@ import ./ink { Figure }
 
 const backbone_color: Rgb = srgb(0xc9d8ee)
 
-pub data Thread { from: Vec2, to: Vec2, radius: F32 = 0.09, color: Rgba = backbone_color.opaque(), is_dotted: Bool = false }
+pub data Thread {
+  from: Vec2,
+  to: Vec2,
+  radius: F32 = 0.09,
+  color: Rgba = backbone_color.opaque(),
+  is_dotted: Bool = false,
+}
 
 // An open strand has a knob where the readers board, and an arrow where they leave. A loop has a
 // pin at its join.

@@ -35,7 +35,7 @@ pub fn Ribosome.middle(self) -> Vec2 { @at + @up * middle_height }
 
 pub fn Ribosome.is_reading(self) -> Bool { @job is :reading(_) }
 
-pub fn Ribosome.is_stuck(self) -> Bool { @waited > patience }
+pub fn Ribosome.is_stuck(self) -> Bool { @alarm > 0.4 }
 
 pub fn Ribosome.is_starved(self) -> Bool { @called > patience }
 

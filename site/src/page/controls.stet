@@ -5,6 +5,7 @@ import widgets/tabs
 import ../lessons { Lesson }
 import ./hand { Tool }
 import ./session
+import ./tags
 
 pub type Order = use(Tool) | pause | speed | start_over
 
@@ -29,7 +30,13 @@ pub fn obey(order: Order) {
 pub view TopBar() {
   <header class="top-bar">
     <h1>"Traffic on the Message"</h1>
-    <tabs.Tabs id="lessons" aria-label="Lessons" items={Lesson.all} selected={session.lesson} on.select={session.start(value)}>
+    <tabs.Tabs
+      id="lessons"
+      aria-label="Lessons"
+      items={Lesson.all}
+      selected={session.lesson}
+      on.select={session.start(value)}
+    >
       view label(lesson) { {lesson.title} }
     </tabs.Tabs>
     <tabs.Panel id="lessons" class="hint">{lessons.hint(session.lesson)}</tabs.Panel>
@@ -39,12 +46,32 @@ pub view TopBar() {
 pub view BottomBar() {
   <footer class="bottom-bar">
     <div class="segmented" role="group" aria-label="Tools">
-      <OrderButton order={:use(:swapping)} icon={icons.arrow_left_right} caption="Swap" aria-pressed={hand.tool == :swapping}/>
-      <OrderButton order={:use(:cutting)} icon={icons.scissors} caption="Cut" aria-pressed={hand.tool == :cutting}/>
-      <OrderButton order={:use(:looping)} icon={icons.circle_dashed} caption="Loop" aria-pressed={hand.tool == :looping}/>
+      <OrderButton
+        order={:use(:swapping)}
+        icon={icons.arrow_left_right}
+        caption="Swap"
+        aria-pressed={hand.tool == :swapping}
+      />
+      <OrderButton
+        order={:use(:cutting)}
+        icon={icons.scissors}
+        caption="Cut"
+        aria-pressed={hand.tool == :cutting}
+      />
+      <OrderButton
+        order={:use(:looping)}
+        icon={icons.circle_dashed}
+        caption="Loop"
+        aria-pressed={hand.tool == :looping}
+      />
     </div>
+    <tags.Total/>
     <div class="row">
-      <OrderButton order={:pause} icon={if session.is_paused { icons.play } else { icons.pause }} aria-pressed={session.is_paused}/>
+      <OrderButton
+        order={:pause}
+        icon={if session.is_paused { icons.play } else { icons.pause }}
+        aria-pressed={session.is_paused}
+      />
       <OrderButton order={:speed} icon={icons.fast_forward} aria-pressed={session.is_fast}/>
       <OrderButton order={:start_over} icon={icons.rotate_ccw}/>
     </div>
@@ -53,7 +80,14 @@ pub view BottomBar() {
 
 view OrderButton(order: Order, icon: Drawing, caption: Str? = none, ...button) {
   command = commands.first_where(other => other.id == order) else return
-  <button class={if caption is none { "ghost icon" } else { "" }} aria-label={caption else command.label} data-tip={command.label} data-tip-keys={command.keys.upper_ascii()} on.click={obey(order)} ...>
+  <button
+    class={if caption is none { "ghost icon" } else { "" }}
+    aria-label={caption else command.label}
+    data-tip={command.label}
+    data-tip-keys={command.keys.upper_ascii()}
+    on.click={obey(order)}
+    ...
+  >
     <Icon name={icon}/>{caption else ""}
   </button>
 }

@@ -1,7 +1,7 @@
 // What the pointer does on the canvas. A tap uses the chosen tool. A drag moves a strand if it
 // starts on one, and otherwise moves the view.
-import extra/gestures
 import shading { Vec2, vec2 }
+import extra/gestures
 import ../drawing/markers { Focus }
 import ../world { Grip, Spot }
 import ./session
@@ -34,7 +34,8 @@ fn target(at: Vec2) -> Focus {
   spot = session.world.word_near(at) else return :nothing
   match @tool {
     :swapping => :word(spot)
-    :cutting => :gap(Spot { ..spot, word: session.world.tracks[spot.track].rope.gap_beside(spot.word, at) })
+    :cutting =>
+      :gap(Spot { ..spot, word: session.world.tracks[spot.track].rope.gap_beside(spot.word, at) })
     :looping => :ends(spot.track)
   }
 }
@@ -52,8 +53,17 @@ pub fn press(event: PointerEvent) {
 pub fn move(event: PointerEvent) {
   @hovering = if event.touch { none } else { pixel_of(event) }
   motion = @pointers.move(event) else return
-  held = if @pressed_at.take() is some(at) { session.world.word_near(at) } else { session.world.grip?.spot }
-  if held is some(spot) { session.hold(Grip { spot, goal: place_of(event) }) } else { viewport.follow(motion) }
+  held = if @pressed_at.take() is some(at) {
+    session.world.word_near(at)
+  } else {
+    session.world.grip?.spot
+  }
+
+  if held is some(spot) {
+    session.hold(Grip { spot, goal: place_of(event) })
+  } else {
+    viewport.follow(motion)
+  }
 }
 
 pub fn lift(event: PointerEvent) {

@@ -12,6 +12,7 @@ var swaps_throughout = true
 pub view Picker(spot: Spot) {
   // The card stays where it opened, so that its buttons hold still while the strand sways.
   var anchor = viewport.current.to_pixel(session.world.position(spot)).to_f64()
+  var opened_on = session.world.word_at(spot)
   live word = session.world.word_at(spot)
   live repeats = session.world.tracks[spot.track].strand.words.count(other => other == @word)
 
@@ -27,20 +28,42 @@ pub view Picker(spot: Spot) {
           <h2>"{@word.spelling()} means {@word.bead.name}"</h2>
           <p>"Word {spot.word + 1} of strand {session.world.tracks[spot.track].name}"</p>
         </hgroup>
-        <button class="ghost icon small" aria-label="Previous word" on.click={session.pick_neighbor(-1)}><Icon name={icons.chevron_left}/></button>
-        <button class="ghost icon small" aria-label="Next word" on.click={session.pick_neighbor(1)}><Icon name={icons.chevron_right}/></button>
+        <button
+          class="ghost icon small"
+          aria-label="Previous word"
+          on.click={session.pick_neighbor(-1)}
+        >
+          <Icon name={icons.chevron_left}/>
+        </button>
+        <button class="ghost icon small" aria-label="Next word" on.click={session.pick_neighbor(1)}>
+          <Icon name={icons.chevron_right}/>
+        </button>
       </header>
       for synonym in @word.synonyms() {
-        <Synonym word={synonym} aria-pressed={synonym == @word} on.click={session.swap_word(spot, synonym, @swaps_throughout)}/>
+        <Synonym
+          word={synonym}
+          aria-pressed={synonym == @word}
+          autofocus={synonym == @opened_on}
+          on.click={session.swap_word(spot, synonym, @swaps_throughout)}
+        />
       }
       if @repeats > 1 {
-        <label><input type="checkbox" checked={edit @swaps_throughout}/>"Swap all {@repeats} on this strand"</label>
+        <label>
+          <input type="checkbox" checked={edit @swaps_throughout}/>
+          "Swap all {@repeats} on this strand"
+        </label>
       }
       <footer>
-        <button class="ghost small" on.click={session.cut(spot)}><Icon name={icons.scissors}/>"Cut before it"</button>
+        <button class="ghost small" on.click={session.cut(spot)}>
+          <Icon name={icons.scissors}/>"Cut before it"
+        </button>
         <button class="ghost small" on.click={session.toggle_loop(spot.track)}>
           <Icon name={icons.circle_dashed}/>
-          if session.world.tracks[spot.track].strand.is_loop { "Open the loop" } else { "Make a loop" }
+          if session.world.tracks[spot.track].strand.is_loop {
+            "Open the loop"
+          } else {
+            "Make a loop"
+          }
         </button>
       </footer>
     </div>
@@ -60,5 +83,11 @@ view Synonym(word: Word, ...button) {
 // A word as it looks on a strand.
 pub view WordTile(word: Word) {
   hex = ink.bead_hex(word.bead)
-  <b class="word word-{word.supply.name}" style.background-color="rgb({hex >> 16} {(hex >> 8) & 255} {hex & 255})">{word.spelling()}</b>
+
+  <b
+    class="word word-{word.supply.name}"
+    style.background-color="rgb({hex >> 16} {(hex >> 8) & 255} {hex & 255})"
+  >
+    {word.spelling()}
+  </b>
 }

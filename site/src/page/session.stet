@@ -56,7 +56,12 @@ pub fn pick_neighbor(step: Int) {
 
 // The card closes, so that the student can see what happens.
 pub fn swap_word(spot: Spot, word: Word, is_throughout: Bool) {
-  if is_throughout { edits.swap_throughout(edit @world, spot, word) } else { edits.swap_word(edit @world, spot, word) }
+  if is_throughout {
+    edits.swap_throughout(edit @world, spot, word)
+  } else {
+    edits.swap_word(edit @world, spot, word)
+  }
+
   @picked = none
 }
 
@@ -66,7 +71,11 @@ pub fn cut(spot: Spot) {
 }
 
 pub fn toggle_loop(track: Size) {
-  if @world.tracks[track].strand.is_loop { cut(Spot { track, word: 0 }) } else { join(track, track) }
+  if @world.tracks[track].strand.is_loop {
+    cut(Spot { track, word: 0 })
+  } else {
+    join(track, track)
+  }
 }
 
 fn join(front: Size, back: Size) {

@@ -1,13 +1,14 @@
 // The part of the cell that the window shows.
-import extra/gestures
 import shading { Vec2, vec2 }
+import extra/gestures
 import ./lens { Lens }
 import ./session
 
 var window = window_size()
 var zoom = gestures.Placement {}
 
-pub live current = Lens.fit(@window, session.world.cell).zoomed(F32(@zoom.scale), vec2(F32(@zoom.x), F32(@zoom.y)))
+pub live current =
+  Lens.fit(@window, session.world.cell).zoomed(F32(@zoom.scale), vec2(F32(@zoom.x), F32(@zoom.y)))
 
 fn window_size() -> Vec2 {
   (width, height) = Window.size()
