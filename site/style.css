@@ -7,6 +7,8 @@ canvas { position: fixed; inset: 0; width: 100%; height: 100%; touch-action: non
 canvas.pointing { cursor: pointer; }
 canvas.dragging { cursor: grabbing; }
 .toasts { --toasts-inset: auto 1rem 4rem auto; }
+dialog::backdrop { background: #060a1855; }
+dialog td { height: auto; padding-block: 0.35rem; }
 .no-gpu { position: fixed; top: 50%; left: 50%; translate: -50% -50%; }
 
 /* The bars lie over the canvas. page/lens.stet leaves room for them. */
@@ -30,6 +32,7 @@ canvas.dragging { cursor: grabbing; }
 @media (max-width: 700px), (max-height: 480px) {
   .top-bar, .bottom-bar { gap: 0.15rem 0.25rem; padding: 0.35rem 0.6rem; }
   .bottom-bar { flex-wrap: wrap; }
+  .bottom-bar .segmented svg { display: none; }
   .top-bar h1 { font-size: 1rem; }
   .hint { font-size: 0.8rem; line-height: 1.3; }
 }

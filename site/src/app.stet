@@ -72,6 +72,7 @@ view Page() {
     }
     <controls.BottomBar/>
     if session.picked is some(spot) { <Picker spot={spot}/> }
+    <controls.Dialogs/>
     <toasts.ToastList/>
     <tooltips.Tooltips/>
   </main>

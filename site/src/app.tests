@@ -204,3 +204,17 @@ test "the tags show the jam, and show it gone once the rare word has been swappe
   tab.click("Start over")
   expect tab.is_visible("7 stuck")
 }
+
+test "the census counts each word's carriers, and the help explains them" {
+  set_time_limit(3m)
+  tab = open_page()
+  tab.click("Count the carriers")
+  [words, loaded, empty, totals] = [1, 3, 4, 5].map(
+    column => tab.texts(css("tbody tr:has(> :nth-child(5)) > :nth-child({column})"))
+  ) else panic("four columns were read")
+  expect [words[11], loaded[11], empty[11]] == ["AGG", "0", "1"]
+  expect totals.join(" ") == "36 3 1 ".repeat(6).trim()
+  tab.click("Close")
+  tab.press("?")
+  expect tab.has_text(css("dialog"), "swims to the wheel of its color")
+}

@@ -16,7 +16,7 @@ pub table Lesson | title: Str      | readers: Size {
 
 pub table hint(lesson: Lesson) -> Str {
   :rare_word  => "A and B spell the same chain, but A has a word with just one carrier. Tap the star, and swap it."
-  :rivals     => "B lives on the three UCC carriers. Swap A's stars for UCC, and the jam spreads. Then try AGC."
+  :rivals     => "B relies on the three UCC carriers. Swap A's stars for UCC, and the jam spreads. Then try AGC."
   :roundabout => "Nine readers aren't enough for three strands. Join one into a loop, and it keeps more than its share."
   :rush_hour  => "Three messages, and more than one bottleneck in each. How many chains a minute can you get?"
 }

@@ -1,13 +1,16 @@
 // The bars above and below the cell, and the keys that do the same things.
 import icons { Drawing, Icon }
+import widgets/dialog
 import widgets/shortcuts { Command }
 import widgets/tabs
 import ../lessons { Lesson }
+import ./guide
 import ./hand { Tool }
 import ./session
 import ./tags
 
-pub type Order = use(Tool) | pause | speed | start_over
+pub type Guide = help | census
+pub type Order = use(Tool) | pause | speed | start_over | show(Guide)
 
 pub const commands: List<Command<Order>> = [
   Command { id: :use(:swapping), label: "Tap a word to swap it", keys: "s" },
@@ -16,7 +19,11 @@ pub const commands: List<Command<Order>> = [
   Command { id: :pause, label: "Pause", keys: "p" },
   Command { id: :speed, label: "Fast forward", keys: "f" },
   Command { id: :start_over, label: "Start over", keys: "r" },
+  Command { id: :show(:census), label: "Count the carriers", keys: "n" },
+  Command { id: :show(:help), label: "Explain", keys: "?" },
 ]
+
+var showing: Guide? = none
 
 pub fn obey(order: Order) {
   match order {
@@ -24,6 +31,7 @@ pub fn obey(order: Order) {
     :pause => session.toggle_pause()
     :speed => session.toggle_speed()
     :start_over => session.start(session.lesson)
+    :show(wanted) => @showing = wanted
   }
 }
 
@@ -74,6 +82,8 @@ pub view BottomBar() {
       />
       <OrderButton order={:speed} icon={icons.fast_forward} aria-pressed={session.is_fast}/>
       <OrderButton order={:start_over} icon={icons.rotate_ccw}/>
+      <OrderButton order={:show(:census)} icon={icons.clipboard_list}/>
+      <OrderButton order={:show(:help)} icon={icons.circle_question_mark}/>
     </div>
   </footer>
 }
@@ -90,4 +100,28 @@ view OrderButton(order: Order, icon: Drawing, caption: Str? = none, ...button) {
   >
     <Icon name={icon}/>{caption else ""}
   </button>
+}
+
+pub view Dialogs() {
+  match @showing {
+    some(:help) => <dialog.Dialog aria-label="What's going on" on.close={@showing = none}>
+      <DialogHeading title="What's going on"/>
+      <guide.Legend/>
+      <shortcuts.Sheet commands={commands}/>
+    </dialog.Dialog>
+    some(:census) => <dialog.Sheet side={:right} aria-label="Carriers" on.close={@showing = none}>
+      <DialogHeading title="Carriers"/>
+      <guide.Census/>
+    </dialog.Sheet>
+    none => return
+  }
+}
+
+view DialogHeading(title: Str) {
+  <header class="row">
+    <h2>{title}</h2>
+    <button class="ghost icon end" aria-label="Close" on.click={@showing = none}>
+      <Icon name={icons.x}/>
+    </button>
+  </header>
 }

@@ -1,0 +1,68 @@
+// What each thing in the cell is, and a count of its carriers.
+import fields { Fields }
+import extra/data_table
+import ../rules/code { Word }
+import ./picker { WordTile }
+import ./session
+
+pub view Legend() {
+  <dl>
+    <dt>"Words" <small>"codons"</small></dt>
+    <dd>
+      "Words of one color are synonyms, and mean the same bead. A word's shape says how many carriers it has."
+      <div class="row">
+        for word in Word.agg.synonyms() {
+          <span><WordTile word={word}/>" {word.supply.carriers}"</span>
+        }
+      </div>
+    </dd>
+    <dt>"Readers" <small>"ribosomes"</small></dt>
+    <dd>
+      "They board a strand at its knob, wait at each word for a carrier, and turn red when they're stuck. Between strands they drift in two halves."
+    </dd>
+    <dt>"Carriers" <small>"transfer RNAs"</small></dt>
+    <dd>
+      "Each serves one word. It hands over its bead, and swims to the wheel of its color to reload."
+    </dd>
+    <dt>"Curls" <small>"proteins"</small></dt>
+    <dd>"A finished chain curls into a shape that its beads decide."</dd>
+    <dt>"Strands" <small>"messenger RNAs"</small></dt>
+    <dd>
+      "Drag one to move it. Drop its arrow on any knob to join them. Scroll or pinch to look closer."
+    </dd>
+  </dl>
+}
+
+data CensusRow { word: Text, bead: Text, loaded: Int, empty: Int, total: Int }
+CensusRow is Fields
+
+fn census_row(word: Word) -> CensusRow {
+  carriers = session.world.swarm.fleet.carriers.filter(carrier => carrier.kind == word)
+  empty = carriers.count(carrier => carrier.cargo is none)
+  CensusRow {
+    word: word.spelling(),
+    bead: word.bead.name,
+    loaded: carriers.size - empty,
+    empty,
+    total: carriers.size,
+  }
+}
+
+pub view Census() {
+  live columns = [
+    data_table.column("word", "Word", width: 64),
+    data_table.column("bead", "Bead", width: 92),
+    data_table.column("loaded", "Loaded", width: 72, numeric: true),
+    data_table.column("empty", "Empty", width: 72, numeric: true),
+    data_table.column("total", "In all", width: 72, numeric: true),
+  ]
+  live census = data_table.table(
+    Word.all.map(word => census_row(word)),
+    row => row.word,
+    @columns,
+    is_paged: false,
+  )
+
+  <p class="muted">"Carriers are emptied and reloaded, but the last column never changes."</p>
+  <data_table.Table table={@census} label="Carriers" cards={false}/>
+}
