@@ -183,6 +183,8 @@ test "a pinch zooms in, and a tap still finds the word that's under it" {
   look(tab)
   expect shows(tab, (knot - vec2(0, 0.29)) * 2.0, 0x45e3cd)
   expect word_at(tab, knot * 2.0) == "Word 25 of strand A"
+  tab.click("Start over")
+  expect word_at(tab, knot) == "Word 25 of strand A"
 }
 
 test "the tags show the jam, and show it gone once the rare word has been swapped" {

@@ -1,3 +1,4 @@
+import ./lessons { Lesson }
 import ./rules/code
 import ./tally { Tally }
 
@@ -50,4 +51,25 @@ test "an edit that the cell has no room for is refused" {
   expect cut(edit world, Spot { track: 1, word: 9 }) fails Refusal.crowded
   expect join(edit world, 2, 2) fails Refusal.short_loop
   join(edit world, 0, 0)
+}
+
+test "a loop's ends soon meet, even between other strands and loops" {
+  var world = World(Lesson.all[each(0..Lesson.all.size)])
+  for turn in 1..=world.tracks.size {
+    index = turn % world.tracks.size
+    join(edit world, index, index)
+    world.run(8)
+    expect world.tracks[index].rope.is_linked
+  }
+}
+
+test "so do those of the shortest loop and the longest" {
+  var world = World(:rare_word)
+  cut(edit world, Spot { track: 1, word: 18 })
+  join(edit world, 0, 1)
+  world.run(10)
+  for index in 0..2 { join(edit world, index, index) }
+  world.run(15)
+  expect world.tracks.map(lane => (lane.strand.words.size, lane.rope.is_linked))
+    == [(48, true), (12, true)]
 }

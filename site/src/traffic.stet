@@ -12,7 +12,7 @@ pub const dock_height: F32 = 0.6
 
 // How often a reader that finishes a loop goes round again. Some leave, so that a loop can't keep
 // the cell's readers for ever.
-const lap_chance = 0.8
+const lap_chance = 0.92
 
 pub fn step(edit world: World) {
   for edit track in world.tracks { track.tally.step() }

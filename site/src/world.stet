@@ -103,6 +103,7 @@ fn World.move_ropes(edit self) {
     @tracks[later].rope.step(@cell, time)
     for earlier in 0..later {
       @tracks[..later][earlier].rope.avoid(edit @tracks[later].rope)
+      @tracks[..later][earlier].rope.make_way(edit @tracks[later].rope, @cell)
     }
   }
 }
@@ -139,6 +140,7 @@ fn World.drift_curls(edit self) {
       for knot in track.rope.knots { drifter.keep_away(knot, 3) }
     }
 
+    for depot in @swarm.stations { drifter.keep_away(depot.at, 5) }
     drifter.step(@cell)
   }
 

@@ -86,12 +86,14 @@ pub fn Rope.pull(edit self, held: Size, goal: Vec2, home: Cell, effort: F32 = 1)
   }
 }
 
-// Shares out each bend with the knots on either side of it.
+// Shares out each bend with the knots on either side of it. A ring has a natural curve, or
+// this would straighten its ends and keep them from meeting.
 fn Rope.smooth(edit self) {
   bends = if @is_linked { @knots.size } else { @knots.size - 2 }
   for before in 0..bends {
     (middle, after) = ((before + 1) % @knots.size, (before + 2) % @knots.size)
-    bend = (@heading(middle, before) + @heading(middle, after)) * 0.06
+    natural = if @is_ring { @up(F32(middle)) * (-tau / F32(@knots.size)) } else { Vec2.zero() }
+    bend = (@heading(middle, before) + @heading(middle, after) - natural) * 0.06
     @knots[before] -= bend
     @knots[middle] += bend * 2.0
     @knots[after] -= bend
@@ -113,20 +115,26 @@ fn Rope.restore_length(edit self) {
   }
 }
 
-// Moves each knot toward its place on the circle that the rope is already most like.
+// Moves each knot toward its place on an arc, which is turned to lie as the rope does. The arc
+// stays just a little more curled than the rope, until it's a circle. Aiming for the circle at once
+// would leave the ends trailing, and hooked outward.
 fn Rope.round_out(edit self) {
-  (center, radius) = (@center(), F32(@knots.size) / tau)
-  turn = @winding / radius
-  var fit = Vec2.zero()
-  for k, knot in @knots { fit += (knot - center).rotate(direction(-turn * F32(k))) }
+  (length, center) = (F32(@knots.size), @center())
+  gap = (@knots[0] - @knots[@knots.size - 1]).length()
+  if gap < 1.5 { @is_linked = true }
 
-  first_spoke = fit.normalize_or_zero() * radius
-  for k in 0..@knots.size {
-    goal = center + first_spoke.rotate(direction(turn * F32(k)))
-    @knots[k] = step_toward(@knots[k], @knots[k].mix(goal, 0.1), 8)
+  radius = length / tau / min(1.2 - min(gap / length, 1) * 0.9, 1)
+  arc = List.filled_by(@knots.size, k => direction(@winding * F32(k) / radius) * radius)
+  middle = average(arc)
+  var fit = Vec2.zero()
+  for k, knot in @knots {
+    fit += vec2(arc[k].dot(knot - center), arc[k].cross(knot - center))
   }
 
-  if (@knots[0] - @knots[@knots.size - 1]).length() < 1.5 { @is_linked = true }
+  for k in 0..@knots.size {
+    goal = center + (arc[k] - middle).rotate(fit.normalize_or_zero())
+    @knots[k] = @knots[k].mix(goal, 0.06)
+  }
 }
 
 // Pushes apart any knots of the two ropes that are too near.
@@ -134,6 +142,18 @@ pub fn Rope.avoid(edit self, edit other: Rope) {
   for edit ours in @knots {
     for edit theirs in other.knots { push_apart(edit ours, edit theirs, clearance) }
   }
+}
+
+// Two large rings can't lie side by side across the cell, so they slide apart along it.
+pub fn Rope.make_way(edit self, edit other: Rope, home: Cell) {
+  if not (@is_ring and other.is_ring) { return }
+  apart = other.center() - @center()
+  if apart.length() >= F32(@knots.size + other.knots.size) / tau + clearance { return }
+
+  lengthwise = home.place(vec2(1, 0))
+  slide = lengthwise * (3 * tick).copysign(apart.dot(lengthwise))
+  for edit knot in @knots { knot -= slide }
+  for edit knot in other.knots { knot += slide }
 }
 
 // Keeps a rope from crossing itself, or bending so sharply that its readers would touch.

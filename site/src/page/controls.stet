@@ -8,6 +8,7 @@ import ./guide
 import ./hand { Tool }
 import ./session
 import ./tags
+import ./viewport
 
 pub type Guide = help | census
 pub type Order = use(Tool) | pause | speed | start_over | show(Guide)
@@ -30,9 +31,16 @@ pub fn obey(order: Order) {
     :use(tool) => hand.choose(tool)
     :pause => session.toggle_pause()
     :speed => session.toggle_speed()
-    :start_over => session.start(session.lesson)
+    :start_over => start(session.lesson)
     :show(wanted) => @showing = wanted
   }
+}
+
+// A lesson's hint assumes the whole cell in view, and that a tap offers synonyms.
+fn start(lesson: Lesson) {
+  session.start(lesson)
+  hand.choose(:swapping)
+  viewport.show_all()
 }
 
 pub view TopBar() {
@@ -43,7 +51,7 @@ pub view TopBar() {
       aria-label="Lessons"
       items={Lesson.all}
       selected={session.lesson}
-      on.select={session.start(value)}
+      on.select={start(value)}
     >
       view label(lesson) { {lesson.title} }
     </tabs.Tabs>

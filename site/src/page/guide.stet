@@ -52,8 +52,8 @@ pub view Census() {
   live columns = [
     data_table.column("word", "Word", width: 64),
     data_table.column("bead", "Bead", width: 92),
-    data_table.column("loaded", "Loaded", width: 72, numeric: true),
-    data_table.column("empty", "Empty", width: 72, numeric: true),
+    data_table.column("loaded", "Loaded", sortable: false, width: 72, numeric: true),
+    data_table.column("empty", "Empty", sortable: false, width: 72, numeric: true),
     data_table.column("total", "In all", width: 72, numeric: true),
   ]
   live census = data_table.table(

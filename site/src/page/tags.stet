@@ -1,5 +1,5 @@
 // The tag that follows each strand, with its name and how its traffic is flowing.
-import shading { Vec2 }
+import shading { Vec2, vec2 }
 import ../motion/rope { Rope }
 import ../world { Spot }
 import ./session
@@ -17,7 +17,11 @@ live tags = session.world.tracks.map(track => Tag {
 // A tag goes on the side where there are no chains: inside a loop, or else under the strand.
 fn anchor(shape: Rope) -> Vec2 {
   along = min(F32(shape.knots.size - 1) / 2, 2.5)
-  if shape.is_linked { shape.center() } else { shape.point(along) - shape.up(along) * 2.3 }
+  if shape.is_linked {
+    shape.center()
+  } else {
+    shape.point(along) - shape.up(along) * vec2(3.6, 2.3)
+  }
 }
 
 // Opens the card on the word that has the fewest carriers, which gives the keyboard a way in.

@@ -22,6 +22,8 @@ task follow_window {
   }
 }
 
+pub fn show_all() { @zoom = gestures.Placement {} }
+
 // Pans and zooms, but never past the edges of the whole view.
 pub fn follow(motion: gestures.Motion) {
   @zoom.follow(motion, min_scale: 1.0, max_scale: 5.0)
