@@ -1,10 +1,14 @@
 // These open the page with a GPU. The world is the same on every run, so a test makes a twin of it
 // to learn where each thing should be, and then looks for it in the picture.
 import shading { Vec2, vec2 }
-import test_tabs { BrowserTab, css, open_blank_tab, wait }
+import test_tabs { BrowserTab, TestColor, css, open_blank_tab, wait }
+import ./drawing/ink
+import ./edits
 import ./motion/cell { Cell }
+import ./motion/tail { Link }
 import ./page/lens { Lens }
-import ./world { World }
+import ./rules/code { Bead }
+import ./world { Spot, World }
 
 with test_tabs
 
@@ -41,13 +45,19 @@ fn tap(tab: BrowserTab, at: Vec2) {
   wait(50ms)
 }
 
-// Whether the picture has about this color at a place in the cell.
-fn shows(tab: BrowserTab, at: Vec2, hex: Int) -> Bool {
+fn color_at(tab: BrowserTab, at: Vec2) -> TestColor {
   pixel = fitted.to_pixel(at).to_f64()
-  seen = tab.color_at(css("canvas"), pixel.x, pixel.y)
-  errors = [Int(seen.r) - (hex >> 16), Int(seen.g) - ((hex >> 8) & 255), Int(seen.b) - (hex & 255)]
-  errors.all(error => error.abs() <= 40)
+  tab.color_at(css("canvas"), pixel.x, pixel.y)
 }
+
+// The most that any channel is off by.
+fn difference(seen: TestColor, hex: Int) -> Int {
+  (red, green, blue) = (seen.r - (hex >> 16), seen.g - ((hex >> 8) & 255), seen.b - (hex & 255))
+  max(red.abs(), max(green.abs(), blue.abs()))
+}
+
+// Whether the picture has about this color at a place in the cell.
+fn shows(tab: BrowserTab, at: Vec2, hex: Int) -> Bool { difference(color_at(tab, at), hex) <= 40 }
 
 test "each word is drawn at its knot, in the color of its bead" {
   set_time_limit(3m)
@@ -137,6 +147,12 @@ test "the scissors show where they'll cut, cut there, and say why when they can'
   tap(tab, rope.point(9.3))
   expect word_at(tab, rope.point(9)) == "Word 10 of strand B"
   expect word_at(tab, rope.point(10)) == "Word 1 of strand C"
+
+  // The beads that the cut took off the chains are still there, about to crumble.
+  var twin = World(:rare_word)
+  edits.cut(edit twin, Spot { track: 1, word: 10 })
+  look(tab)
+  expect twin.crumbs.count(crumb => bead_shows(tab, crumb.link)) >= 20
 }
 
 test "the loop tool closes a strand, and a word's card opens it again" {
@@ -219,4 +235,86 @@ test "the census counts each word's carriers, and the help explains them" {
   tab.click("Close")
   tab.press("?")
   expect tab.has_text(css("dialog"), "swims to the wheel of its color")
+}
+
+// A bead is tinted by its glint and its neighbors' glow, so this asks which bead it's most like.
+fn bead_shows(tab: BrowserTab, link: Link) -> Bool {
+  seen = color_at(tab, link.at)
+  likeliest = Bead.all.min_by(bead => difference(seen, ink.bead_hex(bead)))
+  likeliest == link.bead and difference(seen, ink.bead_hex(link.bead)) <= 60
+}
+
+test "readers are drawn on their words, red in the jam and blue in free traffic" {
+  set_time_limit(3m)
+  tab = open_page()
+  look(tab)
+  twin = World(:rare_word)
+  for (track, place, hex) in [(0, 1, 0xb03c30), (0, 4, 0xb03c30), (1, 2, 0x354b9c)] {
+    lane = twin.tracks[track]
+    along = F32(lane.strand.readers[place].at)
+    expect shows(tab, lane.rope.point(along) + lane.rope.up(along), hex)
+  }
+}
+
+test "growing chains and finished curls show their beads in order" {
+  set_time_limit(3m)
+  tab = open_page()
+  look(tab)
+  twin = World(:rare_word)
+  growing = twin.ribosomes[twin.tracks[1].strand.readers[1].id].tail.links
+  expect growing[..12].all(link => bead_shows(tab, link))
+  expect twin.curls.any(curl => curl.links().all(link => bead_shows(tab, link)))
+}
+
+test "a carrier is drawn with a bead only when it has one" {
+  set_time_limit(3m)
+  tab = open_page()
+  look(tab)
+  swarm = World(:rare_word).swarm
+  var loaded = List<Bool>(), empty = List<Bool>(), called = List<Bool>()
+  for id, swimmer in swarm.swimmers {
+    at = swimmer.at + swimmer.up * (0.56 + swimmer.forward * 0.29)
+    is_seen = bead_shows(tab, Link { bead: swarm.fleet.carriers[id].kind.bead, at })
+    match swimmer.errand {
+      :roaming(_) => loaded.push(is_seen)
+      :delivering(_) => called.push(is_seen)
+      :returning => empty.push(is_seen)
+      :reloading(_) => continue
+    }
+  }
+
+  // Some are hidden behind other things, which may happen to be of the same color.
+  expect loaded.count(seen => seen) * 3 > loaded.size * 2
+  expect called.count(seen => seen) * 3 > called.size * 2
+  expect empty.count(seen => seen) * 8 < empty.size
+}
+
+test "a rare word is a star with letters on it, and a dotted line leads to its carrier" {
+  set_time_limit(3m)
+  tab = open_page()
+  look(tab)
+  twin = World(:rare_word)
+  id = twin.swarm.fleet.carriers.find_where(carrier => carrier.kind == :agg)
+    else panic("AGG has one")
+  (rope, lone) = (twin.tracks[0].rope, twin.swarm.swimmers[id])
+  expect shows(tab, rope.knots[21] + rope.up(21) * 0.48, 0x5aa7ff)
+  expect not shows(tab, rope.knots[28] + rope.up(28) * 0.48, 0x5aa7ff)
+  expect line(rope.knots[21] - vec2(0.4, 0), rope.knots[21] + vec2(0.4, 0))
+    .any(at => shows(tab, at, 0x203858))
+  expect line(rope.knots[21], lone.at).count(at => shows(tab, at, 0x4d90dc)) >= 8
+}
+
+fn line(from: Vec2, to: Vec2) -> List<Vec2> {
+  List.filled_by(60, k => from.mix(to, 0.2 + F32(k) / 100))
+}
+
+test "the cell's fluid fills its membrane, and the pointer puts a ring on a word" {
+  set_time_limit(3m)
+  tab = open_page()
+  knot = World(:rare_word).tracks[0].rope.knots[27]
+  point_at(tab, knot)
+  look(tab)
+  expect shows(tab, knot + vec2(0, 0.85), 0xffffff)
+  expect line(vec2(-24, 0), vec2(-22, 0)).any(at => shows(tab, at, 0x408090))
+  expect shows(tab, vec2(-21, 1), 0x103858) and not shows(tab, vec2(-23, 13), 0x103858)
 }
