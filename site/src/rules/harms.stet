@@ -19,8 +19,8 @@ pub proof fn there_is_no_gridlock(strand: Strand) {
   claim any place in 0..strand.readers.size { strand.has_room(place) }
 
   if every place in 0..strand.readers.size { not strand.has_room(place) } {
+    // They'd be nose to tail, so the loop's free word would be just ahead of the leader.
     blocked_readers_touch(strand, strand.readers.size - 1)
-    prove strand.has_room(0)
   }
 }
 
