@@ -67,6 +67,10 @@ test "each word is drawn at its knot, in the color of its bead" {
   for k, hex in [0x45e3cd, 0xffc247, 0xff80b8, 0xa5e35a, 0x5aa7ff] {
     expect shows(tab, knots[k] - vec2(0, 0.29), hex)
   }
+
+  // The knob and the arrow stick out beyond the first word and the last.
+  expect shows(tab, knots[1].mix(knots[0], 2), 0xc9d8ee)
+  expect shows(tab, knots[28].mix(knots[29], 2.15), 0xc9d8ee)
 }
 
 test "each bead's station is drawn in its color" {
@@ -317,4 +321,17 @@ test "the cell's fluid fills its membrane, and the pointer puts a ring on a word
   expect shows(tab, knot + vec2(0, 0.85), 0xffffff)
   expect line(vec2(-24, 0), vec2(-22, 0)).any(at => shows(tab, at, 0x408090))
   expect shows(tab, vec2(-21, 1), 0x103858) and not shows(tab, vec2(-23, 13), 0x103858)
+}
+
+test "on a phone the cell stands on its end, and the controls fit" {
+  set_time_limit(3m)
+  tab = open_page()
+  tab.resize(390, 800)
+  tab.click("Start over")
+  [first, second] = tab.bounding_boxes(css(".tag")) else panic("there are two strands")
+  expect first.x > second.x + 80.0 and (first.y - second.y).abs() < 40.0
+  for label in ["Rush hour", "Loop", "Explain"] {
+    box = tab.bounding_box(label)
+    expect box.x + box.width <= 390.0 and box.y + box.height <= 800.0
+  }
 }
