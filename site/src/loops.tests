@@ -1,10 +1,11 @@
 // Every loop that a student makes has to close, wherever the other strands lie.
-import shading { Vec2 }
+import random { Rng }
+import shading { Vec2, direction }
 import ./edits
 import ./lessons { Lesson }
 import ./motion/cell { Cell, angle_between, ticks_a_second }
 import ./motion/rope { Rope }
-import ./world { Spot, World }
+import ./world { Deed, Play, Spot, World, act, step_ropes }
 
 // ## What it is to be closed
 
@@ -97,4 +98,114 @@ test "most readers go round again on a loop that had to make room" {
   }
 
   expect lapped * 4 > finished * 3 and finished >= 8 * 5
+}
+
+// ## Every session
+
+fn all_closed(world: World) -> Bool {
+  for index, lane in world.tracks {
+    if lane.strand.is_loop and not is_closed(world, index) { return false }
+  }
+
+  true
+}
+
+// Runs until every loop has been closed for a second, and returns the farthest that a word moved in
+// one step.
+fn expect_closing(edit world: World) -> ignorable F32 {
+  var closed_for = 0, farthest: F32 = 0
+  for _ in 0..20 * ticks_a_second {
+    before = world.tracks.flat_map(lane => lane.rope.knots)
+    step_ropes(edit world)
+    for k, knot in world.tracks.flat_map(lane => lane.rope.knots) {
+      farthest = max(farthest, (knot - before[k]).length())
+    }
+
+    closed_for = if all_closed(world) { closed_for + 1 } else { 0 }
+    if closed_for == ticks_a_second { break }
+  }
+
+  expect all_closed(world)
+  farthest
+}
+
+test "any loop glides shut after any one cut" {
+  set_time_limit(10m)
+  home = Cell { is_upright: each(false, true) }
+  var ways = 0
+  for lesson in Lesson.all {
+    begun = World(lesson, home)
+    for track, lane in begun.tracks {
+      for word in 0..lane.strand.words.size {
+        var after_cut = copy begun
+        edits.cut(edit after_cut, Spot { track, word }) catch edits.Refusal(_) { continue }
+        for _ in 0..3 * ticks_a_second { step_ropes(edit after_cut) }
+        for looped in 0..after_cut.tracks.size {
+          var world = copy after_cut
+          edits.join(edit world, looped, looped) catch edits.Refusal(_) { continue }
+          expect expect_closing(edit world) < 0.5
+          ways += 1
+        }
+      }
+    }
+  }
+
+  expect ways == 544
+}
+
+fn loop_if_long_enough(edit world: World, index: Size) {
+  if world.tracks[index].strand.words.size >= 12 { edits.join(edit world, index, index) }
+}
+
+test "every loop closes, whatever was cut, joined, looped or dragged before" (
+  lesson: Lesson,
+  home: Cell,
+  seed: u64,
+) {
+  set_time_limit(10m)
+  var world = World(lesson, home), rng = random.new(seed)
+  for _ in 0..8 {
+    (track, word, choice) = (u8(rng.below(256)), u8(rng.below(256)), u8(rng.below(256)))
+    deed = Deed.all[rng.below(Deed.all.size)]
+    act(edit world, Play { deed, track, word, choice }) catch edits.Refusal(_) { continue }
+    if deed == :dragging { world.run(1) }
+    world.grip = none
+    for _ in 0..rng.below(3) * ticks_a_second { step_ropes(edit world) }
+  }
+
+  loop_if_long_enough(edit world, rng.below(world.tracks.size))
+  expect_closing(edit world)
+}
+
+// An arc that starts anywhere, and is turned back by the membrane. It may well cross other ropes.
+fn stray_rope(length: Size, home: Cell, edit rng: Rng) -> Rope {
+  bend = direction(F32(rng.float()) * 0.3 - 0.15)
+  var knots: List<Vec2> = [home.random_point(edit rng, 6)], way = direction(F32(rng.float()) * 6.3)
+  for last in 0..length - 1 {
+    way = (home.confine(knots[last] + way.rotate(bend) * 4.0, 4) - knots[last]).normalize_or_zero()
+    knots.push(knots[last] + way)
+  }
+
+  Rope(knots)
+}
+
+test "loops of any length close in a full cell, however its strands are strewn or tangled" (
+  home: Cell,
+  seed: u64,
+) {
+  set_time_limit(10m)
+  var world = World(:rush_hour, home), rng = random.new(seed)
+  edits.cut(edit world, Spot { track: 1, word: 3 + rng.below(22) })
+  edits.join(edit world, 0, 1)
+  for _ in 0..rng.below(8) {
+    spot = Spot { track: 1 + rng.below(world.tracks.size - 1), word: 3 + rng.below(12) }
+    edits.cut(edit world, spot) catch edits.Refusal(_) { continue }
+  }
+
+  for edit lane in world.tracks { lane.rope = stray_rope(lane.rope.knots.size, home, edit rng) }
+  for index in 0..world.tracks.size {
+    if index == 0 or rng.chance(0.5) { loop_if_long_enough(edit world, index) }
+  }
+
+  expect_closing(edit world)
 }

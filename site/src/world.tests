@@ -4,10 +4,10 @@ import shading { vec2 }
 import ./edits
 import ./rules/code
 
-type Deed = swapping | cutting | looping | joining | dragging
-data Play { deed: Deed, track: u8, word: u8, choice: u8 }
+pub type Deed = swapping | cutting | looping | joining | dragging
+pub data Play { deed: Deed, track: u8, word: u8, choice: u8 }
 
-fn act(edit world: World, play: Play) {
+pub fn act(edit world: World, play: Play) {
   index = Int(play.track) % world.tracks.size
   spot = Spot { track: index, word: Int(play.word) % world.tracks[index].strand.words.size }
   other = Int(play.choice) % world.tracks.size
@@ -22,6 +22,12 @@ fn act(edit world: World, play: Play) {
       goal: vec2(F32(play.choice % 16) - 8, F32(play.choice / 16) - 8) * 3.0,
     }
   }
+}
+
+// Unless a strand is being dragged, the ropes move just the same without the traffic, and far sooner.
+pub fn step_ropes(edit world: World) {
+  world.ticks += 1
+  world.move_ropes()
 }
 
 fn step_and_check(edit world: World) {
