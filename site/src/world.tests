@@ -24,7 +24,8 @@ pub fn act(edit world: World, play: Play) {
   }
 }
 
-// Unless a strand is being dragged, the ropes move just the same without the traffic, and far sooner.
+// Unless a strand is being dragged, the ropes move just the same without the traffic, and far
+// sooner.
 pub fn step_ropes(edit world: World) {
   world.ticks += 1
   world.move_ropes()

@@ -18,6 +18,12 @@ pub fn Cell.place(self, at: Vec2) -> Vec2 {
   if @is_upright { vec2(-at.y, at.x) } else { at }
 }
 
+// Of the two directions along the cell, the one that's nearer to this one.
+pub fn Cell.lengthwise(self, toward: Vec2) -> Vec2 {
+  along = @place(vec2(1, 0))
+  if toward.dot(along) < 0 { along * -1.0 } else { along }
+}
+
 pub fn Cell.half_size(self) -> Vec2 { @place(vec2(half_length, half_width)).abs() }
 
 // How far inside the membrane a point is. It's negative outside, and levels off deep inside.

@@ -12,17 +12,30 @@ const margin: F32 = 4
 // The radius of the sharpest turn that an open rope makes.
 const tightest_bend: F32 = 4.5
 
+// Ropes glide out of a ring's way at this speed.
+const yielding_speed: F32 = 3
+
+// A ring that's still open after this many seconds is short of room, and its neighbors move off.
+const patience: F32 = 3
+
+// After this many it's wedged or tangled, and gets rougher with them.
+const last_resort: F32 = 6
+
 // `winding` is 1 if the readers ride on the left of the way that they're going, and -1 if on the
 // right. A ring winds so that they're on its outside. A new ring's ends are only linked once it
-// has curled up enough for them to meet.
+// has curled up enough for them to meet, with no other rope inside it.
 pub type Rope {
   pub readonly knots: List<Vec2>,
   pub readonly is_ring: Bool = false,
   pub readonly is_linked: Bool = false,
   winding: F32 = 1,
+  waited: F32 = 0,     // Seconds that it has been closing for.
+  held_open: F32 = 0,  // Seconds for which it will still keep its mouth open, to let a rope out.
 }
 
 pub fn Rope.new(knots: [Vec2]) -> Rope { Rope { knots } }
+
+fn Rope.is_closing(self) -> Bool { @is_ring and not @is_linked }
 
 // ## Places on it
 
@@ -63,11 +76,33 @@ pub fn average(points: [Vec2]) -> Vec2 {
   total / F32(points.size)
 }
 
+// The middle of the gap between its ends.
+fn Rope.mouth(self) -> Vec2 { @knots[0].mix(@knots[@knots.size - 1], 0.5) }
+
+fn Rope.facing(self) -> Vec2 { (@mouth() - @center()).normalize_or_zero() }
+
+// Whether a point would be inside the rope if a straight line joined its ends. A ray from such a
+// point crosses that outline an odd number of times.
+fn Rope.surrounds(self, at: Vec2) -> Bool {
+  var is_inside = false, from = @knots[@knots.size - 1] - at
+  for knot in @knots {
+    to = knot - at
+    if (from.y > 0) != (to.y > 0) and (from.cross(to) > 0) == (to.y > 0) {
+      is_inside = not is_inside
+    }
+
+    from = to
+  }
+
+  is_inside
+}
+
 // ## Moving
 
 pub fn Rope.step(edit self, home: Cell, time: F32) {
   for edit knot in @knots { knot += cell.current(knot, time) * tick }
   if @is_ring { @round_out() }
+  if @held_open > 0 { @face_along(home) }
   @avoid_itself()
   for _ in 0..3 {
     @smooth()
@@ -75,6 +110,8 @@ pub fn Rope.step(edit self, home: Cell, time: F32) {
   }
 
   for edit knot in @knots { knot = home.confine(knot, margin) }
+  @waited = if @is_closing() { @waited + tick } else { 0 }
+  @held_open = max(@held_open - tick, 0)
 }
 
 // Draws one knot toward a goal. The pull is gentler than the push of a neighbor, so that one rope
@@ -121,9 +158,10 @@ fn Rope.restore_length(edit self) {
 fn Rope.round_out(edit self) {
   (length, center) = (F32(@knots.size), @center())
   gap = (@knots[0] - @knots[@knots.size - 1]).length()
-  if gap < 1.5 { @is_linked = true }
+  @is_linked = (@is_linked or gap < 1.5) and @held_open == 0
 
-  radius = length / tau / min(1.2 - min(gap / length, 1) * 0.9, 1)
+  fullest_turn: F32 = if @held_open > 0 { 0.7 } else { 1 }
+  radius = length / tau / min(1.2 - min(gap / length, 1) * 0.9, fullest_turn)
   arc = List.filled_by(@knots.size, k => direction(@winding * F32(k) / radius) * radius)
   middle = average(arc)
   var fit = Vec2.zero()
@@ -137,23 +175,13 @@ fn Rope.round_out(edit self) {
   }
 }
 
-// Pushes apart any knots of the two ropes that are too near.
+// Pushes apart any knots of the two ropes that are too near. That would lock a ring to a rope that
+// lies across it, so those are left to slide off each other.
 pub fn Rope.avoid(edit self, edit other: Rope) {
+  if max(@waited, other.waited) > last_resort and @is_within(other, 0.8) { return }
   for edit ours in @knots {
     for edit theirs in other.knots { push_apart(edit ours, edit theirs, clearance) }
   }
-}
-
-// Two large rings can't lie side by side across the cell, so they slide apart along it.
-pub fn Rope.make_way(edit self, edit other: Rope, home: Cell) {
-  if not (@is_ring and other.is_ring) { return }
-  apart = other.center() - @center()
-  if apart.length() >= F32(@knots.size + other.knots.size) / tau + clearance { return }
-
-  lengthwise = home.place(vec2(1, 0))
-  slide = lengthwise * (3 * tick).copysign(apart.dot(lengthwise))
-  for edit knot in @knots { knot -= slide }
-  for edit knot in other.knots { knot += slide }
 }
 
 // Keeps a rope from crossing itself, or bending so sharply that its readers would touch.
@@ -172,6 +200,70 @@ fn push_apart(edit one: Vec2, edit other: Vec2, room: F32) {
   push = apart.normalize_or_zero() * min((room - apart.length()) * 0.4, 0.2)
   one -= push
   other += push
+}
+
+// ## Making room for a ring
+
+// A rope that's inside a ring leaves by its mouth. Otherwise, two that are in each other's way
+// slide apart along the cell, since there's no room across it.
+pub fn Rope.make_way(edit self, edit other: Rope, home: Cell) {
+  holds = @let_out(edit other, home)
+  is_held = other.let_out(edit self, home)
+  if holds != is_held or not @crowds(other) { return }
+
+  @part_from(edit other, home.lengthwise(other.center() - @center()), home)
+}
+
+// Returns whether this is a ring with some of the other rope inside it.
+fn Rope.let_out(edit self, edit other: Rope, home: Cell) -> Bool {
+  if not @is_ring { return false }
+  caught = other.knots.filter(knot => @surrounds(knot))
+  if caught.is_empty() { return false }
+
+  outside = @mouth() + @facing() * clearance
+  @part_from(edit other, (outside - average(caught)).normalize_or_zero(), home)
+  @held_open = 0.25  // It lingers, or its ends would tremble as the rope bobs in and out.
+  true
+}
+
+fn Rope.crowds(self, other: Rope) -> Bool {
+  if max(@waited, other.waited) > patience and @is_within(other, clearance + 0.6) { return true }
+  both_radii = F32(@knots.size + other.knots.size) / tau
+  @is_ring and other.is_ring and (other.center() - @center()).length() < both_radii + clearance
+}
+
+fn Rope.is_within(self, other: Rope, reach: F32) -> Bool {
+  @knots.any(ours => other.knots.any(theirs => (theirs - ours).length_squared() < reach * reach))
+}
+
+// The other rope glides this way, and this one the opposite way.
+fn Rope.part_from(edit self, edit other: Rope, way: Vec2, home: Cell) {
+  haste = (max(@waited, other.waited) / last_resort).clamp(1, 2)
+  slide = way * (yielding_speed * haste * tick)
+  @glide(slide * -1.0, home)
+  other.glide(slide, home)
+}
+
+// A closing ring isn't driven end first into the membrane, where the end would hook backward and
+// squeeze its readers.
+fn Rope.glide(edit self, wanted: Vec2, home: Cell) {
+  var slide = wanted
+  if @is_closing() and @waited <= last_resort {
+    for end in [@knots[0], @knots[@knots.size - 1]] {
+      slide = home.confine(end + slide, margin) - home.confine(end, margin)
+    }
+  }
+
+  for edit knot in @knots { knot += slide }
+}
+
+// Turns the mouth away from the membrane, so that there's somewhere for a rope to go. It goes on to
+// face the cell's farther end, or from near the middle, the end that it's already turned toward.
+fn Rope.face_along(edit self, home: Cell) {
+  (center, facing) = (@center(), @facing())
+  angle = cell.angle_between(facing, home.lengthwise(facing * 8.0 - center))
+  turn = direction(angle.clamp(-1, 1) * yielding_speed * tick * tau / F32(@knots.size))
+  for edit knot in @knots { knot = center + (knot - center).rotate(turn) }
 }
 
 // ## Cutting and joining

@@ -42,3 +42,23 @@ test "a rope that's dragged at another pushes it along" {
   expect dragged.knots[10].y > 3
   expect other.knots[10].y > dragged.knots[10].y + 3.6
 }
+
+test "a ring opens to let out a rope that's shut inside it, whichever way its mouth faces" {
+  home = Cell { is_upright: each(false, true) }
+  mouth = F32(each(0..4)) * tau / 4
+  var ring = Rope(List.filled_by(48, k => direction(mouth + F32(k) * tau / 48) * 7.64))
+  var piece = Rope(List.filled_by(5, k => vec2(F32(k) - 2, 0)))
+  ring.close()
+  for _ in 0..600 {
+    ring.step(home, 0)
+    piece.step(home, 0)
+    ring.avoid(edit piece)
+    ring.make_way(edit piece, home)
+
+    // There's always room for readers to pass, so it doesn't leave through the ring's side.
+    expect not ring.is_within(piece, 3.2)
+  }
+
+  expect ring.is_linked and has_even_links(ring)
+  expect piece.knots.all(knot => (knot - ring.center()).length() > 11)
+}
