@@ -62,3 +62,20 @@ test "a ring opens to let out a rope that's shut inside it, whichever way its mo
   expect ring.is_linked and has_even_links(ring)
   expect piece.knots.all(knot => (knot - ring.center()).length() > 11)
 }
+
+test "a rope that's folded with its readers inward closes without crossing itself" {
+  var rope = Rope(List.filled_by(30, k => {
+    along = F32(k) - 14.5
+    vec2(along.abs() - 8, along.clamp(-1, 1))
+  }))
+
+  rope.close()
+  for _ in 0..300 {
+    rope.step(Cell {}, 0)
+    expect rope.knots[7].y < -0.9 and rope.knots[22].y > 0.9
+  }
+
+  for k, knot in rope.knots {
+    expect (knot - rope.center()).dot(rope.up(F32(k))).is_near(4.77, 0.15)
+  }
+}
