@@ -159,6 +159,7 @@ fn Rope.round_out(edit self) {
   (length, center) = (F32(@knots.size), @center())
   gap = (@knots[0] - @knots[@knots.size - 1]).length()
   @is_linked = (@is_linked or gap < 1.5) and @held_open == 0
+  @choose_winding(is_folded: gap < length / 2)
 
   fullest_turn: F32 = if @held_open > 0 { 0.7 } else { 1 }
   radius = length / tau / min(1.2 - min(gap / length, 1) * 0.9, fullest_turn)
@@ -173,6 +174,16 @@ fn Rope.round_out(edit self) {
     goal = center + (arc[k] - middle).rotate(fit.normalize_or_zero())
     @knots[k] = @knots[k].mix(goal, 0.06)
   }
+}
+
+// A rope that's already well curled closes the way that it's going. So does one that's folded, as
+// it can't turn inside out. Any other arches its back.
+fn Rope.choose_winding(edit self, is_folded: Bool) {
+  var area: F32 = 0
+  for k, knot in @knots { area += knot.cross(@knots[(k + 1) % @knots.size]) / 2 }
+
+  circle_area = F32(@knots.size * @knots.size) / (2 * tau)
+  if is_folded or area.abs() > circle_area * 0.5 { @winding = F32(1).copysign(area) }
 }
 
 // Pushes apart any knots of the two ropes that are too near. That would lock a ring to a rope that
@@ -277,14 +288,6 @@ pub fn Rope.cut(edit self, at: Size) -> Rope {
 
 pub fn Rope.join(edit self, other: Rope) { @knots.extend(other.knots) }
 
-// A rope that's already well curled closes the way that it's going, and any other arches its back.
-pub fn Rope.close(edit self) {
-  @is_ring = true
-  var area: F32 = 0
-  for k, knot in @knots { area += knot.cross(@knots[(k + 1) % @knots.size]) / 2 }
-
-  circle_area = F32(@knots.size * @knots.size) / (2 * tau)
-  if area.abs() > circle_area * 0.5 { @winding = area.sign() }
-}
+pub fn Rope.close(edit self) { @is_ring = true }
 
 pub fn Rope.open(edit self) { (@is_ring, @is_linked) = (false, false) }
