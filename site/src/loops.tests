@@ -4,6 +4,7 @@ import shading { Vec2, direction }
 import ./edits
 import ./lessons { Lesson }
 import ./motion/cell { Cell, angle_between, ticks_a_second }
+import ./motion/ribosome { full_radius, middle_height }
 import ./motion/rope { Rope }
 import ./world { Deed, Play, Spot, World, act, step_ropes }
 
@@ -100,6 +101,25 @@ test "most readers go round again on a loop that had to make room" {
   expect lapped * 4 > finished * 3 and finished >= 8 * 5
 }
 
+test "readers are only squeezed a little, and none is lost, while loops make room" {
+  set_time_limit(5m)
+  (lesson, moves) = each(
+    (Lesson.rush_hour, "B10 A"),
+    (Lesson.rush_hour, "C4 B"),
+    (Lesson.rush_hour, "A15 C C5 B"),
+    (Lesson.rare_word, "B A"),
+  )
+  var world = play(lesson, Cell { is_upright: each(false, true) }, moves)
+  for _ in 0..10 * ticks_a_second {
+    before = world.tracks.map(lane => lane.strand.readers.size + lane.tally.total)
+    world.step()
+    expect world.ribosomes.all(body => body.radius > 1.25)
+    for index, lane in world.tracks {
+      expect lane.strand.readers.size + lane.tally.total >= before[index]
+    }
+  }
+}
+
 // ## Every session
 
 fn all_closed(world: World) -> Bool {
@@ -110,26 +130,35 @@ fn all_closed(world: World) -> Bool {
   true
 }
 
-// Runs until every loop has been closed for a second, and returns the farthest that a word moved in
-// one step.
-fn expect_closing(edit world: World) -> ignorable F32 {
-  var closed_for = 0, farthest: F32 = 0
+// The radius that's left for two readers in a queue, at the rope's worst bend.
+fn tightest_seat(rope: Rope) -> F32 {
+  seats = List.filled_by(rope.knots.size, k => rope.knots[k] + rope.up(F32(k)) * middle_height)
+  List.filled_by(seats.size - 3, k => (seats[k + 3] - seats[k]).length() / 2).min() else full_radius
+}
+
+// The farthest that a word moved in one step, and the least room that a reader could have had.
+data Strain { stride: F32 = 0, radius: F32 = full_radius }
+
+// Runs until every loop has been closed for a second.
+fn expect_closing(edit world: World) -> ignorable Strain {
+  var closed_for = 0, worst = Strain {}
   for _ in 0..20 * ticks_a_second {
     before = world.tracks.flat_map(lane => lane.rope.knots)
     step_ropes(edit world)
     for k, knot in world.tracks.flat_map(lane => lane.rope.knots) {
-      farthest = max(farthest, (knot - before[k]).length())
+      worst.stride = max(worst.stride, (knot - before[k]).length())
     }
 
+    for lane in world.tracks { worst.radius = min(worst.radius, tightest_seat(lane.rope)) }
     closed_for = if all_closed(world) { closed_for + 1 } else { 0 }
     if closed_for == ticks_a_second { break }
   }
 
   expect all_closed(world)
-  farthest
+  worst
 }
 
-test "any loop glides shut after any one cut" {
+test "any loop glides shut after any one cut, with room for its readers" {
   set_time_limit(10m)
   home = Cell { is_upright: each(false, true) }
   var ways = 0
@@ -143,7 +172,8 @@ test "any loop glides shut after any one cut" {
         for looped in 0..after_cut.tracks.size {
           var world = copy after_cut
           edits.join(edit world, looped, looped) catch edits.Refusal(_) { continue }
-          expect expect_closing(edit world) < 0.5
+          worst = expect_closing(edit world)
+          expect worst.stride < 0.5 and worst.radius > 1.2
           ways += 1
         }
       }

@@ -15,6 +15,10 @@ const tightest_bend: F32 = 4.5
 // Ropes glide out of a ring's way at this speed.
 const yielding_speed: F32 = 3
 
+// A ring's knots are drawn in no faster than this as it closes, so that it doesn't buckle against
+// what's in its way and squeeze its readers.
+const curling_speed: F32 = 4.5
+
 // A ring that's still open after this many seconds is short of room, and its neighbors move off.
 const patience: F32 = 3
 
@@ -124,13 +128,15 @@ pub fn Rope.pull(edit self, held: Size, goal: Vec2, home: Cell, effort: F32 = 1)
 }
 
 // Shares out each bend with the knots on either side of it. A ring has a natural curve, or
-// this would straighten its ends and keep them from meeting.
+// this would straighten its ends and keep them from meeting. It's stiffer as it closes, since it
+// has other ropes to push aside.
 fn Rope.smooth(edit self) {
+  stiffness: F32 = if @is_closing() { 0.15 } else { 0.06 }
   bends = if @is_linked { @knots.size } else { @knots.size - 2 }
   for before in 0..bends {
     (middle, after) = ((before + 1) % @knots.size, (before + 2) % @knots.size)
     natural = if @is_ring { @up(F32(middle)) * (-tau / F32(@knots.size)) } else { Vec2.zero() }
-    bend = (@heading(middle, before) + @heading(middle, after) - natural) * 0.06
+    bend = (@heading(middle, before) + @heading(middle, after) - natural) * stiffness
     @knots[before] -= bend
     @knots[middle] += bend * 2.0
     @knots[after] -= bend
@@ -172,7 +178,8 @@ fn Rope.round_out(edit self) {
 
   for k in 0..@knots.size {
     goal = center + (arc[k] - middle).rotate(fit.normalize_or_zero())
-    @knots[k] = @knots[k].mix(goal, 0.06)
+    nearer = @knots[k].mix(goal, 0.06)
+    @knots[k] = if @is_linked { nearer } else { step_toward(@knots[k], nearer, curling_speed) }
   }
 }
 
