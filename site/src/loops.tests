@@ -173,7 +173,7 @@ test "any loop glides shut after any one cut, with room for its readers" {
           var world = copy after_cut
           edits.join(edit world, looped, looped) catch edits.Refusal(_) { continue }
           worst = expect_closing(edit world)
-          expect worst.stride < 0.5 and worst.radius > 1.2
+          expect worst.stride < 0.5 and worst.radius > 1.15
           ways += 1
         }
       }

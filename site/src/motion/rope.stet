@@ -33,8 +33,8 @@ pub type Rope {
   pub readonly is_ring: Bool = false,
   pub readonly is_linked: Bool = false,
   winding: F32 = 1,
-  waited: F32 = 0,     // Seconds that it has been closing for.
-  held_open: F32 = 0,  // Seconds for which it will still keep its mouth open, to let a rope out.
+  waited: F32 = 0,           // Seconds that it has been closing for.
+  is_blocked: Bool = false,  // Whether another rope has been found inside it since its last step.
 }
 
 pub fn Rope.new(knots: [Vec2]) -> Rope { Rope { knots } }
@@ -106,7 +106,7 @@ fn Rope.surrounds(self, at: Vec2) -> Bool {
 pub fn Rope.step(edit self, home: Cell, time: F32) {
   for edit knot in @knots { knot += cell.current(knot, time) * tick }
   if @is_ring { @round_out() }
-  if @held_open > 0 { @face_along(home) }
+  if @is_blocked { @face_along(home) }
   @avoid_itself()
   for _ in 0..3 {
     @smooth()
@@ -115,7 +115,7 @@ pub fn Rope.step(edit self, home: Cell, time: F32) {
 
   for edit knot in @knots { knot = home.confine(knot, margin) }
   @waited = if @is_closing() { @waited + tick } else { 0 }
-  @held_open = max(@held_open - tick, 0)
+  @is_blocked = false
 }
 
 // Draws one knot toward a goal. The pull is gentler than the push of a neighbor, so that one rope
@@ -164,10 +164,10 @@ fn Rope.restore_length(edit self) {
 fn Rope.round_out(edit self) {
   (length, center) = (F32(@knots.size), @center())
   gap = (@knots[0] - @knots[@knots.size - 1]).length()
-  @is_linked = (@is_linked or gap < 1.5) and @held_open == 0
+  @is_linked = (@is_linked or gap < 1.5) and not @is_blocked
   @choose_winding(is_folded: gap < length / 2)
 
-  fullest_turn: F32 = if @held_open > 0 { 0.7 } else { 1 }
+  fullest_turn: F32 = if @is_blocked { 0.7 } else { 1 }
   radius = length / tau / min(1.2 - min(gap / length, 1) * 0.9, fullest_turn)
   arc = List.filled_by(@knots.size, k => direction(@winding * F32(k) / radius) * radius)
   middle = average(arc)
@@ -232,15 +232,17 @@ pub fn Rope.make_way(edit self, edit other: Rope, home: Cell) {
   @part_from(edit other, home.lengthwise(other.center() - @center()), home)
 }
 
-// Returns whether this is a ring with some of the other rope inside it.
+// Returns whether this is a ring with some of the other rope inside it, or just beyond its mouth. A
+// rope that was left on the threshold would block it again as soon as the ends moved.
 fn Rope.let_out(edit self, edit other: Rope, home: Cell) -> Bool {
   if not @is_ring { return false }
-  caught = other.knots.filter(knot => @surrounds(knot))
+  facing = @facing()
+  caught = other.knots.filter(knot => @surrounds(knot - facing))
   if caught.is_empty() { return false }
 
-  outside = @mouth() + @facing() * clearance
+  if caught.any(knot => @surrounds(knot)) { @is_blocked = true }
+  outside = @mouth() + facing * clearance
   @part_from(edit other, (outside - average(caught)).normalize_or_zero(), home)
-  @held_open = 0.25  // It lingers, or its ends would tremble as the rope bobs in and out.
   true
 }
 

@@ -43,6 +43,13 @@ test "a rope that's dragged at another pushes it along" {
   expect other.knots[10].y > dragged.knots[10].y + 3.6
 }
 
+fn step_both(edit ring: Rope, edit piece: Rope, home: Cell) {
+  ring.step(home, 0)
+  piece.step(home, 0)
+  ring.avoid(edit piece)
+  ring.make_way(edit piece, home)
+}
+
 test "a ring opens to let out a rope that's shut inside it, whichever way its mouth faces" {
   home = Cell { is_upright: each(false, true) }
   mouth = F32(each(0..4)) * tau / 4
@@ -50,10 +57,7 @@ test "a ring opens to let out a rope that's shut inside it, whichever way its mo
   var piece = Rope(List.filled_by(5, k => vec2(F32(k) - 2, 0)))
   ring.close()
   for _ in 0..600 {
-    ring.step(home, 0)
-    piece.step(home, 0)
-    ring.avoid(edit piece)
-    ring.make_way(edit piece, home)
+    step_both(edit ring, edit piece, home)
 
     // There's always room for readers to pass, so it doesn't leave through the ring's side.
     expect not ring.is_within(piece, 3.2)
@@ -78,4 +82,17 @@ test "a rope that's folded with its readers inward closes without crossing itsel
   for k, knot in rope.knots {
     expect (knot - rope.center()).dot(rope.up(F32(k))).is_near(4.77, 0.15)
   }
+}
+
+test "a rope isn't left on the threshold of a mouth that's as wide as the cell" {
+  var ring = Rope(List.filled_by(48, k => {
+    along = F32(k) - 23.5
+    vec2(max(along.abs() - 8.5, 0) - 18, along.clamp(-8.5, 8.5))
+  }))
+
+  var piece = Rope(List.filled_by(5, k => vec2(F32(k) - 4, 0)))
+  ring.close()
+  for _ in 0..300 { step_both(edit ring, edit piece, Cell {}) }
+
+  expect ring.is_linked
 }
