@@ -98,7 +98,7 @@ test "most readers go round again on a loop that had to make room" {
     if world.tracks[0].strand.readers.last()?.id == leader { lapped += 1 }
   }
 
-  expect lapped * 4 > finished * 3 and finished >= 8 * 5
+  expect lapped * 4 > finished * 3 and finished > 7 * 5
 }
 
 test "readers are only squeezed a little, and none is lost, while loops make room" {

@@ -1,6 +1,6 @@
 // The shape that a strand takes in the water, as a rope with a knot at each word.
 import math { tau }
-import shading { Vec2, direction, vec2 }
+import shading { Vec2, direction, mix, vec2 }
 import ./cell { Cell, step_toward, tick }
 
 // Ropes keep this far apart, which leaves room for the readers on both.
@@ -128,10 +128,10 @@ pub fn Rope.pull(edit self, held: Size, goal: Vec2, home: Cell, effort: F32 = 1)
 }
 
 // Shares out each bend with the knots on either side of it. A ring has a natural curve, or
-// this would straighten its ends and keep them from meeting. It's stiffer as it closes, since it
-// has other ropes to push aside.
+// this would straighten its ends and keep them from meeting.
 fn Rope.smooth(edit self) {
-  stiffness: F32 = if @is_closing() { 0.15 } else { 0.06 }
+  // A closing ring stiffens, to push others aside. If it did so at once, its ends would flick.
+  stiffness = mix(0.06, 0.15, min(@waited * 2, 1))
   bends = if @is_linked { @knots.size } else { @knots.size - 2 }
   for before in 0..bends {
     (middle, after) = ((before + 1) % @knots.size, (before + 2) % @knots.size)
