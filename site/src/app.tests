@@ -335,3 +335,45 @@ test "on a phone the cell stands on its end, and the controls fit" {
     expect box.x + box.width <= 390.0 and box.y + box.height <= 800.0
   }
 }
+
+fn expect_tags_apart(tab: BrowserTab, count: Size) {
+  boxes = tab.bounding_boxes(css(".tag"))
+  expect boxes.size == count
+  for later, box in boxes {
+    for other in boxes[..later] {
+      is_beside = box.x >= other.x + other.width or other.x >= box.x + box.width
+      expect is_beside or box.y >= other.y + other.height or other.y >= box.y + box.height
+    }
+  }
+}
+
+test "no tag covers another, even on short pieces that are still end to end" {
+  set_time_limit(3m)
+  tab = open_page()
+  rope = World(:rare_word).tracks[0].rope
+  tab.click("Cut")
+  for piece in 1..=6 { tap(tab, rope.point(F32(piece * 3) - 0.6)) }
+  for (width, height) in [(800, 560), (1600, 1000), (720, 360), (390, 800)] {
+    tab.resize(width, height)
+    wait(50ms)
+    expect_tags_apart(tab, 8)
+  }
+}
+
+test "a minute after a loop is made beside a cut strand, the four tags are apart" {
+  set_time_limit(5m)
+  tab = open_page()
+  tab.click("Rush hour")
+  tap(tab, World(:rush_hour).tracks[1].rope.knots[9])
+  tab.click("Cut before it")
+  tab.set_frame_rate(15)
+  tab.click("Pause")
+  wait(3s)
+  tab.click("Pause")
+  tab.click(css(".tag b", text: "A"))
+  tab.click("Make a loop")
+  tab.click("Pause")
+  tab.click("Fast forward")
+  wait(15s)
+  expect_tags_apart(tab, 4)
+}
