@@ -1,4 +1,4 @@
-.tag {
+.tag, .specimen {
   position: fixed;
   translate: -50% -50%;
   display: flex;
@@ -13,11 +13,12 @@
   font-variant-numeric: tabular-nums;
   white-space: nowrap;
 }
+.specimen { visibility: hidden; }
 b { color: white; }
 .stuck { color: #ff8f80; }
 .total { margin: 0; color: #b5c6e2; font-size: 1.1rem; font-variant-numeric: tabular-nums; }
 
 @media (max-width: 700px) {
-  .stuck { display: none; }
+  .stuck, .specimen > :last-child { display: none; }
   .total { order: -1; flex-basis: 100%; text-align: center; font-size: 0.8rem; }
 }

@@ -1,27 +1,30 @@
 // The tag that follows each strand, with its name and how its traffic is flowing.
+import browser
 import shading { Vec2, vec2 }
-import ../motion/rope { Rope }
 import ../world { Spot }
 import ./session
+import ./tag_layout
 import ./viewport
 
-data Tag { name: Text, pixel: Vec2, rate: Int, stuck: Int }
+data Tag { name: Text, rate: Int, stuck: Int }
 
 live tags = session.world.tracks.map(track => Tag {
   name: track.name,
-  pixel: viewport.current.to_pixel(anchor(track.rope)),
   rate: track.tally.chains_a_minute(),
   stuck: track.strand.readers.count(reader => session.world.ribosomes[reader.id].is_stuck()),
 })
 
-// A tag goes on the side where there are no chains: inside a loop, or else under the strand.
-fn anchor(shape: Rope) -> Vec2 {
-  along = min(F32(shape.knots.size - 1) / 2, 2.5)
-  if shape.is_linked {
-    shape.center()
-  } else {
-    shape.point(along) - shape.up(along) * vec2(3.6, 2.3)
-  }
+// Every tag gets room for the longest that it could be, so that none moves when a number changes.
+var longest = Vec2.zero()
+
+live places =
+  tag_layout.arrange(session.world.tracks.map(track => track.rope), viewport.current, @longest)
+
+fn measure(specimen: HTMLElement) {
+  ResizeObserver(_ => {
+    box = specimen.get_bounding_client_rect()
+    @longest = vec2(F32(box.width), F32(box.height)) + 2.0
+  }).observe(specimen)
 }
 
 // Opens the card on the word that has the fewest carriers, which gives the keyboard a way in.
@@ -32,11 +35,17 @@ fn pick_rarest(track: Size) {
 }
 
 pub view Tags() {
+  <button class="plain specimen" aria-hidden="true" disabled on.mount={measure(element)}>
+    <b>"G"</b>
+    <span>"00/min"</span>
+    <span>"00 stuck"</span>
+  </button>
   for index, tag in @tags key tag.name {
+    pixel = @places[index].center()
     <button
       class="plain tag"
-      style.left="{tag.pixel.x}px"
-      style.top="{tag.pixel.y}px"
+      style.left="{pixel.x}px"
+      style.top="{pixel.y}px"
       data-tip="Find its rarest word"
       on.click={pick_rarest(index)}
     >
