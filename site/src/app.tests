@@ -376,4 +376,19 @@ test "a minute after a loop is made beside a cut strand, the four tags are apart
   tab.click("Fast forward")
   wait(15s)
   expect_tags_apart(tab, 4)
+
+  // A's tag is inside its ring, and so needs no line.
+  expect tab.count(css(".stems line")) == 3
+}
+
+test "a line joins each tag to its own strand" {
+  set_time_limit(3m)
+  tab = open_page()
+  (tags, stems) = (tab.bounding_boxes(css(".tag")), tab.bounding_boxes(css(".stems line")))
+  for index, lane in World(:rare_word).tracks {
+    (tag, stem) = (tags[index], stems[index])
+    word_edge = fitted.to_pixel(lane.rope.point(2.5) + vec2(0, 0.45)).to_f64()
+    expect stem.x.is_near(word_edge.x, 12.0) and stem.y.is_near(word_edge.y, 2.0)
+    expect (stem.y + stem.height).is_near(tag.y, 2.0) and tag.x < stem.x < tag.x + tag.width
+  }
 }

@@ -5,7 +5,7 @@ import ../motion/cell { Cell }
 import ../world { Spot, World, step_ropes }
 
 fn distance(rope: Rope, at: Vec2) -> F32 {
-  points = List.filled_by(rope.knots.size * 2 - 1, half => rope.point(F32(half) / 2))
+  points = List.filled_by(rope.knots.size * 2, half => rope.point(F32(half) / 2))
   points.map(point => (point - at).length()).min() else panic("a rope has knots")
 }
 
@@ -22,7 +22,7 @@ test "tags stay apart and in the window, and each is plainly its own strand's" (
   }
 
   fitted = Lens.fit(window, home)
-  var world = World(lesson, home), rng = random.new(seed)
+  var world = World(lesson, home), rng = random.new(seed), places = List<Place>()
   for _ in 0..12 {
     track = rng.below(world.tracks.size)
     word = rng.below(world.tracks[track].strand.words.size)
@@ -32,9 +32,10 @@ test "tags stay apart and in the window, and each is plainly its own strand's" (
       edits.join(edit world, track, track) catch edits.Refusal(_) { continue }
     }
 
-    for _ in 0..rng.below(3) * 60 { step_ropes(edit world) }
+    seconds = rng.below(3)
+    for _ in 0..seconds * 60 { step_ropes(edit world) }
     ropes = world.tracks.map(lane => lane.rope)
-    places = arrange(ropes, fitted, size)
+    places = Layout { ropes, home, lens: fitted, size }.arrange(places.map(last => last.choice))
     for own, place in places {
       center = place.center()
       expect places[..own].all(
@@ -43,7 +44,34 @@ test "tags stay apart and in the window, and each is plainly its own strand's" (
       expect (center * 2.0 - window).over(window - size).max_abs_component() <= 1
 
       at = fitted.to_cell(center)
-      expect ropes.all(other => distance(other, at) >= distance(ropes[own], at))
+      expect match place.foot {
+        some(foot) => distance(ropes[own], fitted.to_cell(foot)) < 0.8
+        none => ropes[own].is_linked and (at - ropes[own].center()).length() < 0.01
+      }
+
+      // Pieces that are still end to end may have only their lines to tell their tags apart.
+      expect seconds == 0 or ropes.all(other => distance(other, at) >= distance(ropes[own], at))
     }
   }
+}
+
+test "eight crowded tags seldom change places in a minute" {
+  set_time_limit(5m)
+  var world = World(:rush_hour), hops = 0, before = List<Place>()
+  for word in [20, 15, 10, 6, 3] { edits.cut(edit world, Spot { track: 1, word }) }
+  world.run(5)
+  fitted = Lens.fit(vec2(800, 560), Cell {})
+  for _ in 0..60 * 60 {
+    step_ropes(edit world)
+    ropes = world.tracks.map(lane => lane.rope)
+    layout = Layout { ropes, home: Cell {}, lens: fitted, size: vec2(108, 20) }
+    places = layout.arrange(before.map(last => last.choice))
+    for own, last in before {
+      if (places[own].center() - last.center()).length() > 3 { hops += 1 }
+    }
+
+    before = places
+  }
+
+  expect hops <= 12
 }

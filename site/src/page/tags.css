@@ -14,6 +14,8 @@
   white-space: nowrap;
 }
 .specimen { visibility: hidden; }
+.stems { position: fixed; inset: 0; width: 100%; height: 100%; pointer-events: none; }
+.stems line { stroke: #c9d8eeb0; stroke-width: 1.5; }
 b { color: white; }
 .stuck { color: #ff8f80; }
 .total { margin: 0; color: #b5c6e2; font-size: 1.1rem; font-variant-numeric: tabular-nums; }

@@ -3,7 +3,7 @@ import browser
 import shading { Vec2, vec2 }
 import ../world { Spot }
 import ./session
-import ./tag_layout
+import ./tag_layout { Layout }
 import ./viewport
 
 data Tag { name: Text, rate: Int, stuck: Int }
@@ -17,8 +17,23 @@ live tags = session.world.tracks.map(track => Tag {
 // Every tag gets room for the longest that it could be, so that none moves when a number changes.
 var longest = Vec2.zero()
 
-live places =
-  tag_layout.arrange(session.world.tracks.map(track => track.rope), viewport.current, @longest)
+var last_choices = List<Size>()
+
+live layout = Layout {
+  ropes: session.world.tracks.map(track => track.rope),
+  home: session.world.cell,
+  lens: viewport.current,
+  size: @longest,
+}
+
+live places = @layout.arrange(@last_choices)
+live choices = @places.map(place => place.choice)
+
+task remember_choices {
+  restart on @choices
+
+  @last_choices = @choices
+}
 
 fn measure(specimen: HTMLElement) {
   ResizeObserver(_ => {
@@ -40,6 +55,15 @@ pub view Tags() {
     <span>"00/min"</span>
     <span>"00 stuck"</span>
   </button>
+  <svg class="stems" aria-hidden="true">
+    for index, place in @places key index {
+      foot = place.foot else continue
+      // The line stops at the edge of the shortest tag, so as not to show through the words.
+      reach = vec2(1.25, 0.45) * @longest.y
+      end = foot.max(place.center() - reach).min(place.center() + reach)
+      <line x1={foot.x} y1={foot.y} x2={end.x} y2={end.y}/>
+    }
+  </svg>
   for index, tag in @tags key tag.name {
     pixel = @places[index].center()
     <button
