@@ -96,3 +96,21 @@ test "a rope isn't left on the threshold of a mouth that's as wide as the cell" 
 
   expect ring.is_linked
 }
+
+test "a rope that's coiled past its own end unwinds and closes" {
+  length = each(30, 36, 42, 48)
+  var radius: F32 = each(2, 3, 4.5), angle: F32 = each(0, 1.5), knots = List<Vec2>()
+  sense: F32 = each(1, -1)
+  for _ in 0..length {
+    knots.push(direction(angle * sense) * radius)
+    angle += 1 / radius
+    radius += clearance / tau / radius
+  }
+
+  var rope = Rope(knots)
+  rope.close()
+  for _ in 0..900 { rope.step(Cell {}, 0) }
+
+  expect rope.is_linked and has_even_links(rope)
+  expect rope.knots.all(knot => (knot - rope.center()).length().is_near(F32(length) / tau, 0.3))
+}
