@@ -194,7 +194,7 @@ fn Rope.choose_winding(edit self, is_folded: Bool) {
 }
 
 // Pushes apart any knots of the two ropes that are too near. That would lock a ring to a rope that
-// lies across it, so those are left to slide off each other.
+// lies across it, so as a last resort those are left to slide off each other.
 pub fn Rope.avoid(edit self, edit other: Rope) {
   if max(@waited, other.waited) > last_resort and @is_within(other, 0.8) { return }
   for edit ours in @knots {
@@ -299,4 +299,4 @@ pub fn Rope.join(edit self, other: Rope) { @knots.extend(other.knots) }
 
 pub fn Rope.close(edit self) { @is_ring = true }
 
-pub fn Rope.open(edit self) { (@is_ring, @is_linked) = (false, false) }
+pub fn Rope.open(edit self) { self = Rope { knots: @knots, winding: @winding } }
