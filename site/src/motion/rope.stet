@@ -236,8 +236,15 @@ pub fn Rope.make_way(edit self, edit other: Rope, home: Cell) {
 // rope that was left on the threshold would block it again as soon as the ends moved.
 fn Rope.let_out(edit self, edit other: Rope, home: Cell) -> Bool {
   if not @is_ring { return false }
-  facing = @facing()
-  caught = other.knots.filter(knot => @surrounds(knot - facing))
+  (center, facing) = (@center(), @facing())
+  var reach_squared: F32 = 0
+  for knot in @knots {
+    reach_squared = max(reach_squared, (knot - center).length_squared())
+  }
+
+  caught = other.knots.filter(
+    knot => (knot - facing - center).length_squared() <= reach_squared and @surrounds(knot - facing)
+  )
   if caught.is_empty() { return false }
 
   if caught.any(knot => @surrounds(knot)) { @is_blocked = true }
