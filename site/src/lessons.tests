@@ -1,5 +1,6 @@
 // Each lesson has to do what its hint promises.
 import ./edits
+import ./motion/cell { Cell }
 import ./rules/code { Word }
 import ./tally { Tally }
 import ./world { Spot, World }
@@ -12,14 +13,19 @@ fn output(edit world: World) -> List<Int> {
   world.tracks.map(lane => lane.tally.total)
 }
 
-fn rivals_with(word: Word) -> List<Int> {
-  var world = World(:rivals)
+fn either_cell() -> Cell { Cell { is_upright: each(false, true) } }
+
+fn rivals_with(word: Word, home: Cell) -> List<Int> {
+  var world = World(:rivals, home)
   edits.swap_throughout(edit world, Spot { track: 0, word: 13 }, word)
   output(edit world)
 }
 
 test "a scarce synonym helps A at its rival's cost, and a plentiful one frees both" {
-  (rare, scarce, plentiful) = (rivals_with(:uca), rivals_with(:ucc), rivals_with(:agc))
+  set_time_limit(5m)
+  home = either_cell()
+  (rare, scarce, plentiful) =
+    (rivals_with(:uca, home), rivals_with(:ucc, home), rivals_with(:agc, home))
   expect scarce[0] > rare[0] and scarce[1] * 2 < rare[1]
   expect plentiful[0] > 3 * scarce[0] and plentiful[1] * 4 > rare[1] * 3
 }
@@ -31,8 +37,40 @@ test "when readers are few, a loop outdoes its rivals without starving them" {
   expect looped * 3 > max(first, last) * 4 and min(first, last) >= 10
 }
 
+// How many readers each strand has, on average. That's noisy, so it's taken over ten minutes.
+fn readers_kept(edit world: World) -> List<F64> {
+  var totals = List.filled(world.tracks.size, 0)
+  for _ in 0..600 {
+    world.run(1)
+    for index, lane in world.tracks { totals[index] += lane.strand.readers.size }
+  }
+
+  totals.map(total => F64(total) / 600.0)
+}
+
+test "whichever strand is looped, it keeps more than its share of the nine readers" {
+  set_time_limit(5m)
+  var world = World(:roundabout, either_cell())
+  looped = each(0..3)
+  edits.join(edit world, looped, looped)
+  kept = readers_kept(edit world)
+  expect kept[looped] > 3.0
+  for rival in 0..3 {
+    if rival == looped { continue }
+    expect 1.5 < kept[rival] < 3.0
+    expect world.tracks[rival].tally.total < world.tracks[looped].tally.total
+  }
+}
+
+test "with no loop, the strands share the readers evenly, and none has more than its third" {
+  set_time_limit(5m)
+  var world = World(:roundabout, either_cell())
+  expect readers_kept(edit world).all(kept => 2.4 < kept < 3.0)
+}
+
 test "at rush hour, plentiful words more than double the output" {
-  var world = World(:rush_hour)
+  set_time_limit(5m)
+  var world = World(:rush_hour, either_cell())
   before = output(edit world).sum()
   for index in 0..3 {
     for word in 0..world.tracks[index].strand.words.size {
