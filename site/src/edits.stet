@@ -57,14 +57,27 @@ pub fn join(edit world: World, front: Size, back: Size) {
 }
 
 // The track whose start a held strand would be joined to, if it were dropped now. It has to be held
-// by its end, and that end has to have been brought close.
+// by its end, and that end has to have been brought close. A short piece's own start is always
+// within reach, so the nearest start wins.
 pub fn partner(world: World, held: Grip) -> Size? {
+  // A loop has no ends, so it's never offered a join, or offered for one.
+  claim if result is some(back) {
+    back < world.tracks.size
+      and not world.tracks[back].strand.is_loop
+      and not world.tracks[held.spot.track].strand.is_loop
+  }
+
   ours = world.tracks[held.spot.track].strand
   if ours.is_loop or held.spot.word < ours.words.size - 2 { return none }
   if (world.position(held.spot) - held.goal).length() > 2 * joining_reach { return none }
-  world.tracks.find_where(
-    other => not other.strand.is_loop and (other.rope.knots[0] - held.goal).length() < joining_reach
-  )
+
+  var nearest: Size? = none, least = joining_reach
+  for index, other in world.tracks {
+    distance = (other.rope.knots[0] - held.goal).length()
+    if distance < least and not other.strand.is_loop { (nearest, least) = (index, distance) }
+  }
+
+  nearest
 }
 
 // Swaps the word at this spot wherever it comes in its strand.

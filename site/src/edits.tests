@@ -1,3 +1,4 @@
+import shading { Vec2, vec2 }
 import ./lessons { Lesson }
 import ./rules/code
 import ./tally { Tally }
@@ -72,4 +73,46 @@ test "so do those of the shortest loop and the longest" {
   world.run(15)
   expect world.tracks.map(lane => (lane.strand.words.size, lane.rope.is_linked))
     == [(48, true), (12, true)]
+}
+
+// ## Dropping one strand on another
+
+// What a strand would be joined to, if it were held by this word and dropped at `goal`.
+fn dropped(world: World, track: Size, word: Size, goal: Vec2) -> Size? {
+  partner(world, Grip { spot: Spot { track, word }, goal })
+}
+
+// A is cut into ten words and twenty, and the second piece is C.
+fn after_a_cut() -> World {
+  var world = World(:rare_word)
+  cut(edit world, Spot { track: 0, word: 10 })
+  world
+}
+
+test "a strand is only joined if it's held by its last two words, and dropped near a start" {
+  world = after_a_cut()
+  knob = world.tracks[2].rope.knots[0]
+  expect [7, 8, 9].map(word => dropped(world, 0, word, knob)) == [none, some(2), some(2)]
+  expect [2.9, 3.1].map(off => dropped(world, 0, 9, knob + vec2(0, F32(off)))) == [some(2), none]
+
+  // The pointer can get to B's start, but the end that it's pulling has been left behind.
+  expect dropped(world, 0, 9, world.tracks[1].rope.knots[0]) is none
+}
+
+test "nothing is joined to a loop, and a loop is joined to nothing" {
+  var world = World(:rare_word)
+  cut(edit world, Spot { track: 0, word: 15 })
+  knob = world.tracks[2].rope.knots[0]
+  expect dropped(world, 0, 14, knob) == some(2)
+  looped = each(0, 2)
+  join(edit world, looped, looped)
+  expect dropped(world, 0, 14, knob) is none
+}
+
+test "a piece that's dropped on a start is joined to that one, even if its own start is near" {
+  var world = after_a_cut()
+  cut(edit world, Spot { track: 2, word: 3 })
+  knob = world.tracks[3].rope.knots[0]
+  expect dropped(world, 2, 2, knob) == some(3)
+  expect dropped(world, 2, 2, knob.mix(world.tracks[2].rope.knots[0], 0.3)) == some(3)
 }
