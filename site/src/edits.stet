@@ -18,9 +18,56 @@ pub table Refusal | reason: Str {
   too_long        | "The cell only has room for a strand of 48 words."
 }
 
+// ## Swapping
+
 pub fn swap_word(edit world: World, spot: Spot, word: Word) {
+  spec before = old world.tracks[spot.track].strand.words
+  claim only_synonyms_changed(old world, world, spot.track)
+  claim every at, now in world.tracks[spot.track].strand.words {
+    now == (if at == spot.word and word.bead == before[at].bead { word } else { before[at] })
+  }
+
   world.tracks[spot.track].strand.swap_word(spot.word, word)
 }
+
+// Swaps the word at this spot wherever it comes in its strand. Its synonyms are left alone.
+pub fn swap_throughout(edit world: World, spot: Spot, word: Word) {
+  spec before = old world.tracks[spot.track].strand.words
+  spec picked = before[spot.word]
+  claim only_synonyms_changed(old world, world, spot.track)
+  claim every at, now in world.tracks[spot.track].strand.words {
+    now == (if before[at] == picked and word.bead == picked.bead { word } else { before[at] })
+  }
+
+  replaced = world.word_at(spot)
+  edit edited = world.tracks[spot.track].strand
+  for at in 0..edited.words.size {
+    invariant every k, now in edited.words {
+      now
+        == (if k < at and before[k] == picked and word.bead == picked.bead {
+          word
+        } else {
+          before[k]
+        })
+    }
+
+    if edited.words[at] == replaced { edited.swap_word(at, word) }
+  }
+}
+
+// One strand may be spelled another way, but every strand makes the chain that it made before, and
+// no reader is disturbed.
+spec fn only_synonyms_changed(before: World, after: World, edited: Int) -> Bool {
+  after.tracks.size == before.tracks.size and every index in 0..before.tracks.size {
+    (was, now) = (before.tracks[index].strand, after.tracks[index].strand)
+    (index == edited or now.words == was.words)
+      and now.words.map(word => word.bead) == was.words.map(word => word.bead)
+      and now.readers == was.readers
+      and now.is_loop == was.is_loop
+  }
+}
+
+// ## Cutting and joining
 
 // Cuts just before a word. A loop stays in one piece, which now starts there.
 pub fn cut(edit world: World, spot: Spot) {
@@ -78,13 +125,4 @@ pub fn partner(world: World, held: Grip) -> Size? {
   }
 
   nearest
-}
-
-// Swaps the word at this spot wherever it comes in its strand.
-pub fn swap_throughout(edit world: World, spot: Spot, word: Word) {
-  replaced = world.word_at(spot)
-  edit edited = world.tracks[spot.track].strand
-  for at in 0..edited.words.size {
-    if edited.words[at] == replaced { edited.swap_word(at, word) }
-  }
 }

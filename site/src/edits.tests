@@ -21,6 +21,21 @@ test "a plentiful synonym dissolves the jam, and the chains come out the same" {
   expect world.curls.all(finished => code.matches(finished.beads, words))
 }
 
+// The words for serine in a strand, in order.
+fn serines(world: World, track: Size) -> List<Word> {
+  world.tracks[track].strand.words.filter(word => word.bead == :serine)
+}
+
+test "a swap throughout changes the word that was picked, and not its synonyms or another strand" {
+  var world = World(:rivals)
+  swap_word(edit world, Spot { track: 0, word: 15 }, :ucc)
+  expect serines(world, 0) == [:uca, :ucc, :uca, :uca, :uca]
+  swap_throughout(edit world, Spot { track: 0, word: 17 }, :agc)
+  expect serines(world, 0) == [:agc, :ucc, :agc, :agc, :agc]
+  swap_throughout(edit world, Spot { track: 0, word: 15 }, :uca)
+  expect serines(world, 0) == [:agc, :uca, :agc, :agc, :agc] and serines(world, 1) == [:ucc]
+}
+
 test "the pieces of a cut strand each make their own chain" {
   var world = World(:rare_word)
   words = copy world.tracks[1].strand.words
