@@ -1,5 +1,6 @@
 // What a student can do to the strands. Each edit changes a strand and its rope together.
 import ./rules/code { Word }
+import ./rules/strand { Strand }
 import ./track { Track }
 import ./world { Grip, Spot, World }
 
@@ -23,6 +24,7 @@ pub table Refusal | reason: Str {
 pub fn swap_word(edit world: World, spot: Spot, word: Word) {
   spec before = old world.tracks[spot.track].strand.words
   claim only_synonyms_changed(old world, world, spot.track)
+  claim if old world.fits_the_cell() { world.fits_the_cell() }
   claim every at, now in world.tracks[spot.track].strand.words {
     now == (if at == spot.word and word.bead == before[at].bead { word } else { before[at] })
   }
@@ -35,6 +37,7 @@ pub fn swap_throughout(edit world: World, spot: Spot, word: Word) {
   spec before = old world.tracks[spot.track].strand.words
   spec picked = before[spot.word]
   claim only_synonyms_changed(old world, world, spot.track)
+  claim if old world.fits_the_cell() { world.fits_the_cell() }
   claim every at, now in world.tracks[spot.track].strand.words {
     now == (if before[at] == picked and word.bead == picked.bead { word } else { before[at] })
   }
@@ -71,16 +74,60 @@ spec fn only_synonyms_changed(before: World, after: World, edited: Int) -> Bool 
 
 // Cuts just before a word. A loop stays in one piece, which now starts there.
 pub fn cut(edit world: World, spot: Spot) {
+  require spot.track < world.tracks.size
+  spec before = old world.tracks
+  spec whole = before[spot.track].strand
+  spec is_inside = 3 <= spot.word <= whole.words.size - 3
+  claim succeeds == (whole.is_loop or (is_inside and before.size < 8))
+  claim if fails { identical(world, old world) }
+  claim if old world.fits_the_cell() { world.fits_the_cell() }
+  claim every index, other in before {
+    index == spot.track or world.tracks[index].strand == other.strand
+  }
+
+  // A strand becomes two pieces, and every reader stays on its word.
+  claim if succeeds and not whole.is_loop {
+    (front, back) = (world.tracks[spot.track].strand, world.tracks[before.size].strand)
+    world.tracks.size == before.size + 1
+      and front.words == whole.words[..spot.word]
+      and back.words == whole.words[spot.word..]
+      and not (front.is_loop or back.is_loop)
+      and carry_on(whole, spot.word, back)
+      and front.readers == whole.readers[back.readers.size..]
+  }
+
+  // A cut that's within two words of a loop's join just undoes the join.
+  claim if whole.is_loop {
+    (start, opened) = (if is_inside { spot.word } else { 0 }, world.tracks[spot.track].strand)
+    world.tracks.size == before.size
+      and opened.words == whole.words[start..] + whole.words[..start]
+      and not opened.is_loop
+      and carry_on(whole, start, opened)
+  }
+
   if world.tracks[spot.track].strand.is_loop {
     world.tracks[spot.track].open_at(spot.word)
   } else {
     if not world.tracks[spot.track].strand.can_cut(spot.word) { fail Refusal.near_an_end }
-    name = unused_name(world.tracks) else fail Refusal.crowded
+    if world.tracks.size >= most_strands { fail Refusal.crowded }
+    name = unused_name(world.tracks) else panic("there's a name for each strand")
     piece = world.tracks[spot.track].cut(spot.word, name)
     world.tracks.push(piece)
   }
 
   world.settle()
+}
+
+// Whether the piece that starts at this word has all the readers that were on it or beyond it, and
+// no others, each on the same word as before.
+spec fn carry_on(whole: Strand, start: Int, piece: Strand) -> Bool {
+  piece.readers.size <= whole.readers.size and every place, reader in whole.readers {
+    if place < piece.readers.size {
+      piece.readers[place].id == reader.id and piece.readers[place].at + start == reader.at
+    } else {
+      reader.at < start
+    }
+  }
 }
 
 fn unused_name(tracks: [Track]) -> Text? {
@@ -90,6 +137,51 @@ fn unused_name(tracks: [Track]) -> Text? {
 
 // Joins the end of one strand to the start of another. If they're the same, it becomes a loop.
 pub fn join(edit world: World, front: Size, back: Size) {
+  require front < world.tracks.size and back < world.tracks.size
+  require front == back
+    or not (world.tracks[front].strand.is_loop or world.tracks[back].strand.is_loop)
+  spec before = old world.tracks
+  spec first = before[front].strand
+  spec second = before[back].strand
+  claim succeeds
+    == (if front == back {
+      first.words.size >= 12
+    } else {
+      first.words.size + second.words.size <= 48
+    })
+
+  claim if fails { identical(world, old world) }
+  claim if old world.fits_the_cell() { world.fits_the_cell() }
+
+  // A new loop keeps its words, and its readers but for perhaps the last.
+  claim if succeeds and front == back {
+    world.tracks.size == before.size and every index, other in before {
+      now = world.tracks[index].strand
+      if index == front {
+        now.is_loop
+          and now.words == first.words
+          and now.readers.size >= first.readers.size - 1
+          and now.readers == first.readers[..now.readers.size]
+      } else {
+        now == other.strand
+      }
+    }
+  }
+
+  // The second strand's words go on the end of the first, and its readers let go.
+  claim if succeeds and front != back {
+    world.tracks.size == before.size - 1 and every index, kept in world.tracks {
+      source = if index < back { index } else { index + 1 }
+      if source == front {
+        not kept.strand.is_loop
+          and kept.strand.words == first.words + second.words
+          and kept.strand.readers == first.readers
+      } else {
+        kept.strand == before[source].strand
+      }
+    }
+  }
+
   length = world.tracks[front].strand.words.size
   if front == back {
     if length < shortest_loop { fail Refusal.short_loop }

@@ -69,6 +69,56 @@ test "an edit that the cell has no room for is refused" {
   join(edit world, 0, 0)
 }
 
+test "a strand can have 48 words but not 49, and a loop 12 but not 11" {
+  var world = World(:rare_word)
+  cut(edit world, Spot { track: 1, word: 19 })
+  expect join(edit world, 0, 1) fails Refusal.too_long
+  expect join(edit world, 2, 2) fails Refusal.short_loop
+  cut(edit world, Spot { track: 0, word: 18 })
+  join(edit world, 3, 3)
+  join(edit world, 1, 2)
+  join(edit world, 0, 1)
+  expect world.tracks.map(lane => (lane.strand.words.size, lane.strand.is_loop))
+    == [(48, false), (12, true)]
+}
+
+// Each reader's id, and the position of the word that it's on.
+fn seats(lane: Track) -> List<(Int, Int)> {
+  lane.strand.readers.map(reader => (Int(reader.id), Int(reader.at)))
+}
+
+test "when a loop is cut, the readers beyond the cut carry on, and the others let go" {
+  var world = World(:rare_word)
+  join(edit world, 0, 0)
+  before = seats(world.tracks[0])
+  cut(edit world, Spot { track: 0, word: 12 })
+  beyond = before.filter(((_, at)) => at >= 12)
+  expect 0 < beyond.size < before.size
+  expect seats(world.tracks[0]) == beyond.map(((id, at)) => (id, at - 12))
+  for (id, at) in before { expect world.ribosomes[id].is_reading() == (at >= 12) }
+  expect world.crumbs.size == before.sum(((_, at)) => min(at, 12))
+}
+
+test "a cut within two words of a loop's join just undoes the join" {
+  var world = World(:rare_word)
+  join(edit world, 0, 0)
+  before = copy world.tracks[0]
+  (word, start) = each((0, 0), (2, 0), (3, 3), (27, 27), (28, 0), (29, 0))
+  cut(edit world, Spot { track: 0, word })
+  expect world.tracks[0].strand.words == before.strand.words[start..] + before.strand.words[..start]
+  expect start > 0 or seats(world.tracks[0]) == seats(before)
+}
+
+test "a strand keeps its name and its count of chains through a cut, a join and a loop" {
+  var world = World(:rare_word)
+  cut(edit world, Spot { track: 1, word: 10 })
+  join(edit world, 1, 0)
+  join(edit world, 0, 0)
+  cut(edit world, Spot { track: 0, word: 9 })
+  cut(edit world, Spot { track: 1, word: 9 })
+  expect world.tracks.map(lane => (lane.name, lane.tally.total)) == [("B", 3), ("C", 0), ("A", 0)]
+}
+
 test "a loop's ends soon meet, even between other strands and loops" {
   var world = World(Lesson.all[each(0..Lesson.all.size)])
   for turn in 1..=world.tracks.size {

@@ -31,6 +31,16 @@ pub data World {
   ticks: Int = 0,
 }
 
+// Every edit and every step keeps this true. The limits are written out as README.md gives them,
+// so that a slip in one of edits.stet's constants shows.
+pub spec fn World.fits_the_cell(self) -> Bool {
+  1 <= @tracks.size <= 8 and every track in @tracks {
+    (if track.strand.is_loop { 12 } else { 3 }) <= track.strand.words.size <= 48
+      and track.rope.knots.size == track.strand.words.size
+      and track.rope.is_ring == track.strand.is_loop
+  }
+}
+
 // A new world has already run for a few seconds, so that everything in it is under way.
 pub fn World.new(lesson: Lesson, home: Cell = Cell {}) -> World {
   var rng = random.new(1)
@@ -82,6 +92,14 @@ pub fn World.time(self) -> F32 { F32(@ticks) * tick }
 // ## Moving
 
 pub fn World.step(edit self) {
+  claim if old @fits_the_cell() { @fits_the_cell() }
+
+  // Only a student changes a message, and the traffic never does.
+  claim @tracks.size == old @tracks.size and every index, before in old @tracks {
+    @tracks[index].strand.words == before.strand.words
+      and @tracks[index].strand.is_loop == before.strand.is_loop
+  }
+
   @ticks += 1
   @move_ropes()
   traffic.step(edit self)
