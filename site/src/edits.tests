@@ -99,6 +99,16 @@ test "when a loop is cut, the readers beyond the cut carry on, and the others le
   expect world.crumbs.size == before.sum(((_, at)) => min(at, 12))
 }
 
+test "a closed loop parts where it's cut, and one that's still wide open stays as it lies" {
+  var world = World(:rare_word)
+  join(edit world, 0, 0)
+  (seconds, first_knot) = each((0, 0), (8, 12))
+  world.run(seconds)
+  knots = copy world.tracks[0].rope.knots
+  cut(edit world, Spot { track: 0, word: 12 })
+  expect world.tracks[0].rope.knots == knots[first_knot..] + knots[..first_knot]
+}
+
 test "a cut within two words of a loop's join just undoes the join" {
   var world = World(:rare_word)
   join(edit world, 0, 0)

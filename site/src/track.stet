@@ -1,5 +1,5 @@
 // A strand together with its shape in the water.
-import ./motion/rope { Rope }
+import ./motion/rope { Rope, clearance }
 import ./rules/strand { Strand }
 import ./tally { Tally }
 
@@ -27,7 +27,14 @@ pub fn Track.open_at(edit self, at: Size) {
   @rope.open()
   if not @strand.can_cut(at) { return }
 
-  var turned = @cut(at, "")
-  turned.join(self)
-  (@strand, @rope) = (turned.strand, turned.rope)
+  var turned = @strand.cut(at)
+  turned.join(@strand)
+  @strand = turned
+
+  // If the ends haven't met yet, tying them would snap them together through whatever lies between,
+  // and crush its readers. So the rope stays as it lies, and the words move along it.
+  if @rope.gap() > clearance { return }
+  var retied = @rope.cut(at)
+  retied.join(@rope)
+  @rope = retied
 }

@@ -178,4 +178,11 @@ pub fn World.settle(edit self) {
     lost = body.tail.match_chain(reader?.chain else [], body.at)
     for link in lost { @crumbs.push(Crumb(link, edit @rng)) }
   }
+
+  // The world may be paused, so this can't wait for the next step.
+  for track in @tracks {
+    for reader in track.strand.readers { @ribosomes[reader.id].sit(track.rope, reader.at) }
+  }
+
+  ribosome.squeeze(edit @ribosomes)
 }

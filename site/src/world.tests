@@ -1,5 +1,5 @@
-// These play with the world at random, and check after every step that the bodies which get drawn
-// agree with the rules.
+// These play with the world at random, and check after every edit and every step that the bodies
+// which get drawn agree with the rules.
 import shading { vec2 }
 import ./edits
 import ./rules/code
@@ -33,6 +33,14 @@ pub fn step_ropes(edit world: World) {
 
 fn step_and_check(edit world: World) {
   world.step()
+  expect_agreement(world)
+  for finished in world.curls {
+    is_new = finished.age < 1.5 * tick
+    expect not is_new or world.tracks.any(lane => code.matches(finished.beads, lane.strand.words))
+  }
+}
+
+fn expect_agreement(world: World) {
   seated = world.tracks.flat_map(lane => lane.strand.readers)
   for id, body in world.ribosomes {
     expect seated.count(reader => reader.id == id) == (if body.job is :reading(_) { 1 } else { 0 })
@@ -47,9 +55,14 @@ fn step_and_check(edit world: World) {
     expect world.cell.depth(swimmer.at) > 0
   }
 
-  for finished in world.curls {
-    is_new = finished.age < 1.5 * tick
-    expect not is_new or world.tracks.any(lane => code.matches(finished.beads, lane.strand.words))
+  // A reader is drawn on its word, or sliding up to it from the one before.
+  for lane in world.tracks {
+    for reader in lane.strand.readers {
+      body = world.ribosomes[reader.id]
+      expect body.job is :reading(lag)
+        and 0 <= lag <= 1
+        and (body.at - lane.rope.point(F32(reader.at) - lag)).length() < 0.01
+    }
   }
 
   expect bodies_are_apart(world)
@@ -78,6 +91,7 @@ test "whatever is done to the strands, the bodies agree with the rules" (
   var world = World(lesson)
   for play in plays {
     act(edit world, play) catch edits.Refusal(_) { continue }
+    expect_agreement(world)  // This is what a paused page shows.
     for _ in 0..Int(play.choice) % 4 * 40 { step_and_check(edit world) }
   }
 }

@@ -78,6 +78,15 @@ pub fn Ribosome.ride(edit self, rope: Rope, word: Size, has_room: Bool) {
   @called = if has_room { @called + tick } else { 0 }
 }
 
+// Goes straight to its word, with its tail, in case an edit has moved that.
+pub fn Ribosome.sit(edit self, rope: Rope, word: Size) {
+  :reading(lag) = @job else panic("a reader on a strand is reading")
+  along = F32(word) - lag
+  shift = rope.point(along) - @at
+  for edit link in @tail.links { link.at += shift }
+  (@at, @up) = (rope.point(along), rope.up(along))
+}
+
 pub fn Ribosome.update_look(edit self) {
   @assembled = if @is_reading() {
     mix(@assembled, 1, 7 * tick)

@@ -80,6 +80,9 @@ pub fn average(points: [Vec2]) -> Vec2 {
   total / F32(points.size)
 }
 
+// How far apart its ends are.
+pub fn Rope.gap(self) -> F32 { (@knots[0] - @knots[@knots.size - 1]).length() }
+
 // The middle of the gap between its ends.
 fn Rope.mouth(self) -> Vec2 { @knots[0].mix(@knots[@knots.size - 1], 0.5) }
 
@@ -162,8 +165,7 @@ fn Rope.restore_length(edit self) {
 // stays just a little more curled than the rope, until it's a circle. Aiming for the circle at once
 // would leave the ends trailing, and hooked outward.
 fn Rope.round_out(edit self) {
-  (length, center) = (F32(@knots.size), @center())
-  gap = (@knots[0] - @knots[@knots.size - 1]).length()
+  (length, center, gap) = (F32(@knots.size), @center(), @gap())
   @is_linked = (@is_linked or gap < 1.5) and not @is_blocked
   @choose_winding(is_folded: gap < length / 2)
 
