@@ -1,9 +1,10 @@
 // Readers shrink rather than overlap, so what matters is how far they shrink. A reader's full
 // radius is 1.6, and two that are nose to tail on a straight strand have 1.5.
+import random { Rng }
 import ./edits
 import ./lessons { Lesson }
 import ./motion/cell { Cell, ticks_a_second }
-import ./world { Spot, World }
+import ./world { Grip, Spot, World }
 
 fn smallest_radius(world: World) -> F32 {
   world.ribosomes.map(body => body.radius).min() else panic("a cell has readers")
@@ -37,4 +38,84 @@ test "readers are only squeezed a little when a loop is cut, wherever and howeve
       }
     }
   }
+}
+
+// Drags a strand's end toward a start for up to five seconds, and drops it as soon as a join is
+// offered. The pointer stops `short` of the start, so the ends can be as far apart as they ever
+// are. Returns the smallest that any reader got on the way.
+fn drag_and_drop(edit world: World, front: Size, back: Size, short: F32) -> F32 {
+  spot = Spot { track: front, word: world.tracks[front].strand.words.size - 1 }
+  var least = smallest_radius(world)
+  for _ in 0..5 * ticks_a_second {
+    start = world.tracks[back].rope.knots[0]
+    held = Grip { spot, goal: start + (world.position(spot) - start).normalize_or_zero() * short }
+    if edits.partner(world, held) is some(offered) {
+      edits.join(edit world, front, offered) catch edits.Refusal(_) { break }
+      break
+    }
+
+    world.grip = held
+    least = min(least, run_watching(edit world, 1))
+  }
+
+  world.grip = none
+  least
+}
+
+test "readers are only squeezed a little when a strand is dragged to another, and joined to it" {
+  set_time_limit(10m)
+  home = Cell { is_upright: each(false, true) }
+
+  // Ends that are tied from as far apart as they can be may whip, for a quarter of a second.
+  (short, floor): (F32, F32) = each((0, 1), (2.9, 0.5))
+  var joins = 0
+  for lesson in Lesson.all {
+    for word in [3, 10, 17] {
+      var pieces = World(lesson, home)
+      edits.cut(edit pieces, Spot { track: 0, word })
+      pieces.run(2)
+      for front in 0..pieces.tracks.size {
+        for back in 0..pieces.tracks.size {
+          if front == back { continue }
+          var world = copy pieces
+          expect drag_and_drop(edit world, front, back, short) > 1
+          if world.tracks.size == pieces.tracks.size { continue }
+          radii = List.filled_by(3 * ticks_a_second, _ => run_watching(edit world, 1))
+          expect radii.all(radius => radius > floor) and radii.count(radius => radius <= 1) <= 15
+          joins += 1
+        }
+      }
+    }
+  }
+
+  expect joins >= 60
+}
+
+// Does one thing that the page allows, and returns the smallest that any reader got meanwhile.
+fn meddle(edit world: World, edit rng: Rng) -> F32 {
+  track = rng.below(world.tracks.size)
+  word = rng.below(world.tracks[track].strand.words.size)
+  match rng.below(4) {
+    0 => return drag_and_drop(edit world, track, rng.below(world.tracks.size), short: 0)
+    1 => edits.join(edit world, track, track) catch edits.Refusal(_) {}
+    else => edits.cut(edit world, Spot { track, word }) catch edits.Refusal(_) {}
+  }
+
+  smallest_radius(world)
+}
+
+test "whatever a student does, running or paused, readers aren't crushed and soon recover" (
+  lesson: Lesson,
+  home: Cell,
+  seed: u64,
+) {
+  set_time_limit(10m)
+  var world = World(lesson, home), rng = random.new(seed)
+  for _ in 0..6 {
+    expect meddle(edit world, edit rng) > 0.5
+    expect run_watching(edit world, [0, 30, 90, 240][rng.below(4)]) > 0.5
+  }
+
+  expect run_watching(edit world, 6 * ticks_a_second) > 0.5
+  expect smallest_radius(world) > 1
 }
