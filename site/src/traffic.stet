@@ -75,6 +75,12 @@ fn board(edit world: World, reader: Size, track: Size, lag: F32) {
 // The reader that has waited longest calls first. One that's blocked doesn't call at all, or it
 // could hold on to the only carrier that the reader ahead of it needs.
 fn calls(world: World) -> List<Call> {
+  claim every later, call in result {
+    every earlier in result[..later] {
+      not (world.ribosomes[call.reader].waited > world.ribosomes[earlier.reader].waited)
+    }
+  }
+
   var found = List<Call>()
   for track in world.tracks {
     for place, reader in track.strand.readers {

@@ -1,3 +1,8 @@
+import ./edits
+import ./motion/cell { Cell, ticks_a_second }
+import ./rules/code { Word }
+import ./world { Spot }
+
 test "one rare word holds up its whole strand, while its twin runs freely" {
   var world = World(:rare_word)
   world.run(180)
@@ -20,4 +25,74 @@ test "both twins make the same chain, which curls up and in time is gone" {
 
   // They leave the middle of the cell to the traffic.
   expect world.curls.all(finished => finished.age < 20 or world.cell.depth(finished.center) < 6)
+}
+
+// ## Sharing the carriers
+
+fn has_carrier_coming(world: World, reader: Size) -> Bool {
+  world.swarm.swimmers.any(swimmer => swimmer.errand is :delivering(call) and call.reader == reader)
+}
+
+// The word that each reader is waiting at, if it has room ahead and no carrier is on its way.
+fn unanswered(world: World) -> Map<Size, Word> {
+  var found = Map<Size, Word>()
+  for track in world.tracks {
+    for place, reader in track.strand.readers {
+      if track.strand.has_room(place) and not has_carrier_coming(world, reader.id) {
+        found[reader.id] = track.strand.words[reader.at]
+      }
+    }
+  }
+
+  found
+}
+
+fn positions(world: World) -> Map<Size, Size> {
+  Map.of(world.tracks.flat_map(track => track.strand.readers), reader => (reader.id, reader.at))
+}
+
+test "the reader that has waited longest gets the next free carrier, on whichever strand" {
+  set_time_limit(5m)
+  var world = World(:rivals), contests = 0
+  edits.swap_throughout(edit world, Spot { track: 0, word: 13 }, each(Word.uca, :ucc))
+
+  // The test keeps its own clock, with the tick at which each reader last moved.
+  var moved_at = List.filled(world.ribosomes.size, 0)
+  for now in 1..=180 * ticks_a_second {
+    (asking, places) = (unanswered(world), positions(world))
+    world.step()
+    still_asking = unanswered(world)
+    for winner, word in asking {
+      if not has_carrier_coming(world, winner) { continue }
+      for loser, wanted in asking {
+        if wanted != word or still_asking.get(loser) != word { continue }
+        expect moved_at[winner] <= moved_at[loser]
+        contests += 1
+      }
+    }
+
+    for id, at in positions(world) {
+      if places.get(id) != at { moved_at[id] = now }
+    }
+  }
+
+  expect contests >= 10
+}
+
+test "no reader is passed over for good, even when all three strands need the same rare carrier" {
+  set_time_limit(5m)
+  var world = World(:roundabout, Cell { is_upright: each(false, true) })
+  for track in 0..3 {
+    edits.swap_throughout(edit world, Spot { track, word: 0 }, :uca)
+  }
+
+  if each(false, true) { edits.join(edit world, 1, 1) }
+
+  // One carrier serves all nine readers, and its round trip takes under 20 seconds.
+  for _ in 0..600 {
+    world.run(1)
+    expect world.ribosomes.all(body => body.called < 9 * 20)
+  }
+
+  expect world.tracks.all(track => track.tally.total >= 3)
 }

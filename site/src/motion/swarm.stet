@@ -53,14 +53,69 @@ pub fn Swarm.dispatch(edit self, take calls: List<Call>) {
     }
   }
 
-  for call in calls {
+  @answer(calls)
+}
+
+// Sends the nearest free carrier to each call in turn.
+fn Swarm.answer(edit self, calls: [Call]) {
+  require @swimmers.size == @fleet.carriers.size
+
+  // A call only goes unanswered if its word has no free carrier left.
+  claim every call in calls { @is_coming(call.reader) or not @has_free(call.word) }
+
+  // Only free carriers are sent, each for its own word, and no call jumps the queue.
+  claim every id, before in old @swimmers {
+    identical(@swimmers[id], before)
+      or (before.errand is :roaming(_) and @is_sent_in_turn(id, calls))
+  }
+
+  for done, call in calls {
+    invariant @fleet == old @fleet and @swimmers.size == old @swimmers.size
+    invariant every earlier in calls[..done] {
+      @is_coming(earlier.reader) or not @has_free(earlier.word)
+    }
+
+    invariant every id, before in old @swimmers {
+      identical(@swimmers[id], before)
+        or (before.errand is :roaming(_) and @is_sent_in_turn(id, calls))
+    }
+
     nearest = @free_carriers(call.word).min_by(id => (@swimmers[id].at - call.dock).length())
     if nearest is some(id) { @swimmers[id].errand = :delivering(call) }
   }
 }
 
+spec fn Swarm.is_coming(self, reader: Size) -> Bool {
+  any swimmer in @swimmers {
+    swimmer.errand is :delivering(call) and call.reader == reader
+  }
+}
+
+spec fn Swarm.has_free(self, word: Word) -> Bool {
+  any id in 0..min(@swimmers.size, @fleet.carriers.size) {
+    @fleet.carriers[id].kind == word and @swimmers[id].errand is :roaming(_)
+  }
+}
+
+spec fn Swarm.is_sent_in_turn(self, id: Int, calls: [Call]) -> Bool {
+  @swimmers[id].errand is :delivering(sent)
+    and sent.word == @fleet.carriers[id].kind
+    and any turn, call in calls {
+      identical(call, sent) and every earlier in calls[..turn] {
+        earlier.word != sent.word or @is_coming(earlier.reader)
+      }
+    }
+}
+
 // The carriers for this word that are loaded, and aren't on their way to a reader.
 pub fn Swarm.free_carriers(self, word: Word) -> List<Size> {
+  claim result.is_empty() == not @has_free(word)
+  claim every id in result {
+    id < @fleet.carriers.size
+      and @fleet.carriers[id].kind == word
+      and @swimmers[id].errand is :roaming(_)
+  }
+
   var free = List<Size>()
   for id, carrier in @fleet.carriers {
     if carrier.kind == word and @swimmers[id].errand is :roaming(_) { free.push(id) }

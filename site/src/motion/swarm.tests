@@ -35,6 +35,37 @@ test "a lone carrier goes to the first caller, and to the next if that call is w
   expect sent(swarm) == [(lone, 2)]
 }
 
+// A rare word has one carrier, and a scarce one has three.
+type Wish = rare | scarce | blocked
+
+test "carriers stay with the readers that still want them, and the rest go to the earliest calls" (
+  rounds: [([Wish; 6], u64); 4],
+) {
+  var rng = random.new(1)
+  var swarm = Swarm(Cell {}, edit rng), served = List<Call>()
+  for (wishes, seed) in rounds {
+    var calls = List<Call>(), shuffler = random.new(seed)
+    for reader, wish in wishes {
+      if wish != :blocked {
+        calls.push(call_for(if wish == :rare { :agg } else { :cgg }, reader))
+      }
+    }
+
+    shuffler.shuffle(edit calls)
+    served.retain(call => calls.has(call))
+    for call in calls {
+      taken = served.count(other => other.word == call.word)
+      if not served.has(call) and taken < call.word.supply.carriers { served.push(call) }
+    }
+
+    swarm.dispatch(calls)
+    expect sent(swarm)
+        .map(((id, reader)) => (reader, swarm.fleet.carriers[id].kind))
+        .sorted_by(pair => pair.0)
+      == served.map(call => (call.reader, call.word)).sorted_by(pair => pair.0)
+  }
+}
+
 test "an emptied carrier is reloaded, but only at its own station" {
   word = Word.all[each(0..Word.all.size)]
   var rng = random.new(1)

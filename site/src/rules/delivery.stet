@@ -1,7 +1,7 @@
 // Where a carrier meets a reader. This is how every bead gets into a chain.
 import ./code { Bead, matches }
-import ./fleet { Fleet }
-import ./strand { Strand }
+import ./fleet { Fleet, only_cargo_changed }
+import ./strand { Strand, has_stepped }
 
 pub type Outcome = refused | stepped | finished(chain: List<Bead>)
 
@@ -11,7 +11,8 @@ pub fn deliver(edit fleet: Fleet, carrier: Size, edit strand: Strand, place: Siz
 
   // A reader waits until it has room ahead, and a loaded carrier for its very word.
   spec offered = old fleet.carriers[carrier]
-  spec is_wanted = offered.cargo is not none and offered.kind == old strand.word_under(place)
+  spec is_wanted =
+    offered.cargo is not none and offered.kind == old strand.words[strand.readers[place].at]
   claim (result is not :refused) == (is_wanted and old strand.has_room(place))
   claim if result is :refused {
     identical(fleet, old fleet) and identical(strand, old strand)
@@ -19,6 +20,16 @@ pub fn deliver(edit fleet: Fleet, carrier: Size, edit strand: Strand, place: Siz
 
   claim if result is not :refused { fleet.carriers[carrier].cargo is none }
   claim if result is :finished(chain) { matches(chain, strand.words) }
+
+  // One bead moves one reader on by one word, and nothing else changes.
+  claim strand.words == old strand.words and strand.is_loop == old strand.is_loop
+  claim only_cargo_changed(old fleet.carriers, fleet.carriers, carrier)
+  claim if result is :stepped { has_stepped(old strand.readers, strand.readers, place) }
+  claim if result is :finished(_) {
+    old strand.readers[place].at == strand.words.size - 1
+      and place == 0
+      and strand.readers == old strand.readers[1..]
+  }
 
   if fleet.carriers[carrier].kind != strand.word_under(place) { return :refused }
   if fleet.carriers[carrier].cargo is none or not strand.has_room(place) { return :refused }

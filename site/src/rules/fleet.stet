@@ -38,7 +38,7 @@ pub fn Fleet.reload(edit self, id: Size) {
   @carriers[id].cargo = @carriers[id].kind.bead
 }
 
-spec fn only_cargo_changed(before: [Carrier], after: [Carrier], id: Int) -> Bool {
+pub spec fn only_cargo_changed(before: [Carrier], after: [Carrier], id: Int) -> Bool {
   after.size == before.size and every k in 0..before.size {
     if k == id { after[k].kind == before[k].kind } else { after[k] == before[k] }
   }

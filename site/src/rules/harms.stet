@@ -13,6 +13,29 @@ pub proof fn no_word_is_under_two_readers(strand: Strand, one: Size, other: Size
     and covers(strand, strand.readers[other].at, word))
 }
 
+// How many words a reader at `from` would have to move to get to `to`. On a loop it can go round.
+spec fn distance(strand: Strand, from: Int, to: Int) -> Int {
+  if strand.is_loop and to < from { to + strand.words.size - from } else { to - from }
+}
+
+// A reader is only ever held up by one that's touching it, three words on. So a queue is as tight
+// as it looks, and no reader waits behind an empty stretch.
+pub proof fn only_a_reader_blocks_the_way(strand: Strand, place: Size) {
+  require place < strand.readers.size
+  claim strand.has_room(place)
+    == every other in strand.readers { distance(strand, strand.readers[place].at, other.at) != 3 }
+}
+
+// A strand's start is only closed by a reader that's in the way, or to keep a loop from filling.
+pub proof fn a_clear_start_can_be_boarded(strand: Strand) {
+  spec is_clear = every reader in strand.readers {
+    reader.at >= 3 and (not strand.is_loop or distance(strand, reader.at, 0) >= 3)
+  }
+
+  spec would_fill = strand.is_loop and 3 * (strand.readers.size + 1) >= strand.words.size
+  claim strand.can_board() == (is_clear and not would_fill)
+}
+
 // Readers never all block each other, even on a loop.
 pub proof fn there_is_no_gridlock(strand: Strand) {
   require strand.readers.size > 0

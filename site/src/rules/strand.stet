@@ -92,7 +92,7 @@ pub fn Strand.advance(edit self, place: Size, bead: Bead) -> List<Bead>? {
   none
 }
 
-spec fn has_stepped(before: [Reader], after: [Reader], place: Int) -> Bool {
+pub spec fn has_stepped(before: [Reader], after: [Reader], place: Int) -> Bool {
   after.size == before.size and every k in 0..before.size {
     after[k].id == before[k].id and after[k].at == before[k].at + (if k == place { 1 } else { 0 })
   }
@@ -104,7 +104,7 @@ spec fn has_stepped(before: [Reader], after: [Reader], place: Int) -> Bool {
 pub fn Strand.swap_word(edit self, at: Size, word: Word) -> ignorable Bool {
   require at < @words.size
   claim result == (word.bead == old @words[at].bead)
-  claim @words.size == old @words.size and @readers == old @readers
+  claim @words.size == old @words.size and @readers == old @readers and @is_loop == old @is_loop
   claim every k in 0..@words.size {
     @words[k] == (if k == at and result { word } else { (old @words)[k] })
   }
