@@ -24,6 +24,10 @@ fn Place.covers(self, other: Place) -> Bool {
     and other.top_left.y < @bottom_right.y
 }
 
+spec fn Place.holds(self, pixel: Vec2) -> Bool {
+  @top_left.x < pixel.x < @bottom_right.x and @top_left.y < pixel.y < @bottom_right.y
+}
+
 fn Place.is_clear_of(self, taken: [Place]) -> Bool { not taken.any(other => @covers(other)) }
 
 // `size` is that of a tag, in pixels.
@@ -31,9 +35,17 @@ pub data Layout { ropes: List<Rope>, home: Cell, lens: Lens, size: Vec2 }
 
 // A place for each rope's tag. `choices` has those that they had last time, if any.
 pub fn Layout.arrange(self, choices: [Size]) -> List<Place> {
+  claim terminates
   claim result.size == @ropes.size
   claim every later in 0..result.size {
     every earlier in 0..later { not result[later].covers(result[earlier]) }
+  }
+
+  // The same without `covers`, which the search uses too: no pixel is inside two places.
+  claim every later, place in result {
+    every other in result[..later] {
+      every pixel: Vec2 { not (place.holds(pixel) and other.holds(pixel)) }
+    }
   }
 
   var taken = List<Place>()
@@ -57,6 +69,8 @@ fn Layout.free_place(self, own: Size, last_choice: Size, taken: [Place]) -> Plac
   // There's no room anywhere along the strand, so it goes below the tags that are in its way.
   var stacked = usual
   loop {
+    decreases taken.count(other => stacked.top_left.y < other.bottom_right.y)
+
     above = taken.first_where(other => stacked.covers(other)) else return stacked
     stacked.top_left.y = above.bottom_right.y
     stacked.bottom_right.y = above.bottom_right.y + @size.y
