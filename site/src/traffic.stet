@@ -5,6 +5,7 @@ import ./motion/swarm { Call }
 import ./motion/tail { Tail }
 import ./rules/code { Bead }
 import ./rules/delivery { deliver }
+import ./rules/strand { Strand }
 import ./world { World }
 
 // A carrier's foot stands this far from the middle of its word.
@@ -81,17 +82,30 @@ fn calls(world: World) -> List<Call> {
     }
   }
 
+  claim every call in result {
+    any track in world.tracks { is_made_on(track.strand, call) }
+  }
+
   var found = List<Call>()
   for track in world.tracks {
     for place, reader in track.strand.readers {
       if not track.strand.has_room(place) { continue }
       up = track.rope.up(F32(reader.at))
       dock = track.rope.knots[reader.at] + up * dock_height
-      found.push(Call { reader: reader.id, word: track.strand.word_under(place), dock, up })
+      call = Call { reader: reader.id, word: track.strand.word_under(place), dock, up }
+      prove is_made_on(track.strand, call)
+      found.push(call)
     }
   }
 
   found.sorted_by(call => -world.ribosomes[call.reader].waited)
+}
+
+// Whether a call comes from a reader on this strand that has room ahead, for the word that it's on.
+spec fn is_made_on(strand: Strand, call: Call) -> Bool {
+  any place, reader in strand.readers {
+    reader.id == call.reader and strand.has_room(place) and call.word == strand.words[reader.at]
+  }
 }
 
 fn hand_over(edit world: World, carrier: Size, reader: Size) {

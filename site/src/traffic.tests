@@ -96,3 +96,48 @@ test "no reader is passed over for good, even when all three strands need the sa
 
   expect world.tracks.all(track => track.tally.total >= 3)
 }
+
+test "a blocked reader doesn't take the only carrier from the reader at the head of its queue" {
+  set_time_limit(5m)
+  var world = World(:rare_word)
+
+  // The queue behind the rare word has a reader six words back, which now needs the same carrier.
+  edits.swap_word(edit world, Spot { track: 0, word: 15 }, :agg)
+  world.run(240)
+  expect world.tracks[0].tally.total >= 5
+}
+
+test "only the reader at the head of a jam counts as starved, though the whole queue is stuck" {
+  world = World(:rare_word)
+  jammed = world.tracks[0].strand.readers
+  expect jammed.filter(reader => world.ribosomes[reader.id].is_starved()).map(reader => reader.at)
+    == [21]
+  expect jammed.count(reader => world.ribosomes[reader.id].is_stuck()) == 7
+}
+
+test "a reader that has let go forgets its wait, and so can't jump another strand's queue" {
+  var world = World(:rare_word)
+  edits.cut(edit world, Spot { track: 1, word: 10 })
+  queue = copy world.tracks[0].strand.readers
+  edits.join(edit world, 1, 0)
+  expect queue.all(reader => world.ribosomes[reader.id].waited == 0)
+  world.run(3)
+  expect queue.all(reader => not world.ribosomes[reader.id].is_stuck())
+}
+
+test "some readers leave a loop even when they have room to go round again" {
+  set_time_limit(5m)
+  var world = World(:roundabout), chances = 0, left = 0
+  edits.join(edit world, 0, 0)
+  world.run(10)
+  for _ in 0..900 * ticks_a_second {
+    (leader, total) = (world.tracks[0].strand.readers.first()?.id, world.tracks[0].tally.total)
+    world.step()
+    if world.tracks[0].tally.total == total { continue }
+    has_lapped = world.tracks[0].strand.readers.last()?.id == leader
+    if has_lapped or world.tracks[0].strand.can_board() { chances += 1 }
+    if not has_lapped and world.tracks[0].strand.can_board() { left += 1 }
+  }
+
+  expect 0 < left < chances / 5
+}
