@@ -109,3 +109,20 @@ test "readers are only squeezed a little when strands are looped and dragged tog
     }
   }
 }
+
+test "a point finds the word that it's on, and nothing if it's well clear of the strands" {
+  world = World(:rare_word)
+  spot = Spot { track: each(0, 1), word: 12 }
+  up = world.tracks[spot.track].rope.up(12)
+  expect world.word_near(world.position(spot) + up * 1.5) == spot
+  expect world.word_near(world.position(spot) + up * 2.5) is none
+}
+
+test "the beads that a cut takes off the chains crumble away in a few seconds" {
+  var world = World(:rare_word)
+  edits.cut(edit world, Spot { track: 1, word: 10 })
+  world.run(1)
+  expect not world.crumbs.is_empty()
+  world.run(2)
+  expect world.crumbs.is_empty()
+}

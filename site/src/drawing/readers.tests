@@ -9,3 +9,8 @@ test "a reader is drawn inside its circle, so readers whose circles are apart do
     expect shell.color_at(body.middle() + direction(F32(turn) / 20) * radius, 0.001).a == 0
   }
 }
+
+test "a reader that's adrift is drawn first, and so passes behind one on a strand" {
+  seated = Ribosome { at: vec2(3, 4), job: :reading(0), assembled: 1 }
+  expect shells([seated, Ribosome(vec2(3, 4))]).map(shell => shell.assembled) == [0, 1]
+}

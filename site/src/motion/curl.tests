@@ -32,3 +32,13 @@ test "the same beads end in the same curl, and none of them covers another" (mor
     }
   }
 }
+
+test "oily beads wind into a tighter curl" {
+  [oily, watery] = [Bead.leucine, :serine].map(bead => {
+    links = curled(List.filled(30, bead), 0)
+    middle = average(links.map(link => link.at))
+    links.sum(link => (link.at - middle).length())
+  }) else panic("two were curled")
+
+  expect oily < watery * 0.9
+}

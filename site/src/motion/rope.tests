@@ -114,3 +114,20 @@ test "a rope that's coiled past its own end unwinds and closes" {
   expect rope.is_linked and has_even_links(rope)
   expect rope.knots.all(knot => (knot - rope.center()).length().is_near(F32(length) / tau, 0.3))
 }
+
+test "readers stay on their side of a rope when it's opened or cut" {
+  turn: F32 = each(0.3, -0.3)
+  var rope = Rope(List.filled_by(20, k => direction(F32(k) * turn) * 3.3))
+  rope.close()
+  for _ in 0..300 { rope.step(Cell {}, 0) }
+
+  (near, far) = (rope.up(4), rope.up(15))
+  rope.open()
+  piece = rope.cut(10)
+  expect rope.up(4) == near and piece.up(5) == far
+}
+
+test "a cut falls in the gap on the pointer's side of a word" {
+  rope = straight(0)
+  expect [vec2(-0.3, 1), vec2(0.3, -1)].map(at => rope.gap_beside(10, at)) == [10, 11]
+}

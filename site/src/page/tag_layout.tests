@@ -75,3 +75,17 @@ test "eight crowded tags seldom change places in a minute" {
 
   expect hops <= 12
 }
+
+test "a tag sits inside its loop or under its strand's start, and goes back there when it can" {
+  var world = World(:rare_word)
+  edits.join(edit world, 0, 0)
+  world.run(10)
+  (fitted, size) = (Lens.fit(vec2(1100, 700), Cell {}), vec2(126, 24))
+  layout = Layout { ropes: world.tracks.map(lane => lane.rope), home: Cell {}, lens: fitted, size }
+  last_choice = each(0, 17)
+  [looped, open] = layout.arrange([last_choice, last_choice]) else panic("there are two strands")
+  expect (fitted.to_cell(looped.center()) - layout.ropes[0].center()).length() < 0.01
+  offset = fitted.to_cell(open.center()) - layout.ropes[1].knots[2]
+  expect offset.length() < 4 and offset.dot(layout.ropes[1].up(2)) < -1
+  expect [looped, open].all(place => (place.bottom_right - place.top_left - size).length() < 0.01)
+}

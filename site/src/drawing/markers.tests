@@ -1,0 +1,30 @@
+import ../world { Grip }
+
+const star = Spot { track: 0, word: 21 }
+
+test "a picked word is ringed, and so are its own carriers, but not its synonyms'" {
+  world = World(:rare_word)
+  [on_word, on_carrier] = rings(world, star) else panic("AGG has one carrier")
+  lone =
+    world.swarm.fleet.carriers.find_where(carrier => carrier.kind == :agg) else panic("it has one")
+  expect on_word.at == world.position(star)
+  expect (on_carrier.at - world.swarm.swimmers[lone].at).length() < 0.5
+  expect rings(world, Spot { track: 1, word: 21 }).size == 1 + 36
+}
+
+test "only the word that causes a jam calls out, and not the queue behind it" {
+  world = World(:rare_word)
+  expect halos(world, :nothing).map(ripple => ripple.at) == [world.position(star)]
+  expect tethers(world).map(line => line.from) == [world.position(star)]
+}
+
+test "while a drop would join two strands, a line runs from the held end to the other's start" {
+  var world = World(:rare_word)
+  edits.cut(edit world, Spot { track: 0, word: 10 })
+  (end, start) =
+    (world.position(Spot { track: 0, word: 9 }), world.position(Spot { track: 2, word: 0 }))
+  world.grip = Grip { spot: Spot { track: 0, word: 9 }, goal: start }
+  expect guide(world, :nothing).map(line => (line.from, line.to)) == [(end, start)]
+  world.grip = Grip { spot: Spot { track: 0, word: 5 }, goal: start }
+  expect guide(world, :nothing).is_empty()
+}
