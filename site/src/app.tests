@@ -45,6 +45,13 @@ fn tap(tab: BrowserTab, at: Vec2) {
   wait(50ms)
 }
 
+fn drag(tab: BrowserTab, from: Vec2, to: Vec2) {
+  point_at(tab, from)
+  tab.pointer_down()
+  point_at(tab, to)
+  tab.pointer_up()
+}
+
 fn color_at(tab: BrowserTab, at: Vec2) -> TestColor {
   pixel = fitted.to_pixel(at).to_f64()
   tab.color_at(css("canvas"), pixel.x, pixel.y)
@@ -179,11 +186,24 @@ test "dropping a strand's end on another's start joins them" {
   tap(tab, rope.point(10))
   tab.click("Cut before it")
   expect word_at(tab, rope.point(12)) == "Word 3 of strand C"
-  point_at(tab, rope.point(9))
-  tab.pointer_down()
-  point_at(tab, rope.point(11))
-  tab.pointer_up()
+  drag(tab, rope.point(9), rope.point(11))
   expect word_at(tab, rope.point(12)) == "Word 13 of strand A"
+}
+
+test "a three-word piece joins the start that it's dropped on, and nothing joins a loop" {
+  set_time_limit(3m)
+  tab = open_page()
+  rope = World(:rare_word).tracks[0].rope
+  tab.click("Cut")
+  for gap in [11.4, 14.4] { tap(tab, rope.point(F32(gap))) }
+  drag(tab, rope.point(14), rope.point(15))
+  expect word_at(tab, rope.point(16)) == "Word 5 of strand C"
+
+  tab.click("Loop")
+  tap(tab, rope.point(20))
+  drag(tab, rope.point(11), rope.point(12))
+  expect word_at(tab, rope.point(16)) == "Word 5 of strand C"
+  expect tab.count(css(".toast")) == 0
 }
 
 test "a pinch zooms in, and a tap still finds the word that's under it" {
@@ -391,4 +411,11 @@ test "a line joins each tag to its own strand" {
     expect stem.x.is_near(word_edge.x, 12.0) and stem.y.is_near(word_edge.y, 2.0)
     expect (stem.y + stem.height).is_near(tag.y, 2.0) and tag.x < stem.x < tag.x + tag.width
   }
+}
+
+test "no run of clicks and keys makes the page panic" {
+  set_time_limit(5m)
+  tab = open_page()
+  tab.run_random_steps(60)
+  expect tab.is_visible(css("canvas"))
 }
