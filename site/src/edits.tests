@@ -109,6 +109,16 @@ test "a closed loop parts where it's cut, and one that's still wide open stays a
   expect world.tracks[0].rope.knots == knots[first_knot..] + knots[..first_knot]
 }
 
+test "when the words move along a rope, no whole reader is left where another has been put" {
+  var world = World(:rare_word)
+  join(edit world, 0, 0)
+  cut(edit world, Spot { track: 0, word: each(11, 12, 13) })
+  whole = world.ribosomes.filter(body => body.assembled > 0.5)
+  for later, body in whole {
+    expect whole[..later].all(other => (other.at - body.at).length() > 1.9)
+  }
+}
+
 test "a cut within two words of a loop's join just undoes the join" {
   var world = World(:rare_word)
   join(edit world, 0, 0)

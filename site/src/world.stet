@@ -184,5 +184,6 @@ pub fn World.settle(edit self) {
     for reader in track.strand.readers { @ribosomes[reader.id].sit(track.rope, reader.at) }
   }
 
+  ribosome.give_way(edit @ribosomes)
   ribosome.squeeze(edit @ribosomes)
 }

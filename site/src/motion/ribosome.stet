@@ -110,3 +110,13 @@ pub fn squeeze(edit bodies: [Ribosome]) {
     }
   }
 }
+
+// A reader that's off its strand falls apart at once if it's lying where another has been put.
+pub fn give_way(edit bodies: [Ribosome]) {
+  seats = bodies.filter(body => body.is_reading()).map(body => body.at)
+  for edit body in bodies {
+    if not body.is_reading() and seats.any(seat => (seat - body.at).length() < 2.5) {
+      (body.assembled, body.alarm) = (0, 0)
+    }
+  }
+}
