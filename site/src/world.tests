@@ -66,6 +66,7 @@ fn expect_agreement(world: World) {
   }
 
   expect bodies_are_apart(world)
+  expect Set.of(world.tracks.map(lane => lane.name)).size == world.tracks.size
   expect world.tracks.all(lane => lane.rope.knots.size == lane.strand.words.size)
 }
 
@@ -125,4 +126,13 @@ test "the beads that a cut takes off the chains crumble away in a few seconds" {
   expect not world.crumbs.is_empty()
   world.run(2)
   expect world.crumbs.is_empty()
+}
+
+test "every lesson starts out in order, with the readers that it says" {
+  lesson = Lesson.all[each(0..Lesson.all.size)]
+  world = World(lesson, Cell { is_upright: each(false, true) })
+  expect_agreement(world)
+  claim world.fits_the_cell()
+  expect world.ribosomes.size == lesson.readers
+  expect world.tracks.all(lane => lane.strand.readers.any(reader => reader.at > 0))
 }

@@ -8,6 +8,7 @@ pub type Outcome = refused | stepped | finished(chain: List<Bead>)
 // Offers a carrier's bead to the reader in this place of the strand's queue.
 pub fn deliver(edit fleet: Fleet, carrier: Size, edit strand: Strand, place: Size) -> Outcome {
   require carrier < fleet.carriers.size and place < strand.readers.size
+  claim never panics
 
   // A reader waits until it has room ahead, and a loaded carrier for its very word.
   spec offered = old fleet.carriers[carrier]
