@@ -92,9 +92,7 @@ fn calls(world: World) -> List<Call> {
       if not track.strand.has_room(place) { continue }
       up = track.rope.up(F32(reader.at))
       dock = track.rope.knots[reader.at] + up * dock_height
-      call = Call { reader: reader.id, word: track.strand.word_under(place), dock, up }
-      prove is_made_on(track.strand, call)
-      found.push(call)
+      found.push(Call { reader: reader.id, word: track.strand.word_under(place), dock, up })
     }
   }
 

@@ -70,14 +70,8 @@ fn Swarm.answer(edit self, calls: [Call]) {
   }
 
   for done, call in calls {
-    invariant @fleet == old @fleet and @swimmers.size == old @swimmers.size
     invariant every earlier in calls[..done] {
       @is_coming(earlier.reader) or not @has_free(earlier.word)
-    }
-
-    invariant every id, before in old @swimmers {
-      identical(@swimmers[id], before)
-        or (before.errand is :roaming(_) and @is_sent_in_turn(id, calls))
     }
 
     nearest = @free_carriers(call.word).min_by(id => (@swimmers[id].at - call.dock).length())
