@@ -1,5 +1,6 @@
 import shading { Vec2, vec2 }
 import ./lessons { Lesson }
+import ./motion/cell { Cell }
 import ./rules/code
 import ./tally { Tally }
 
@@ -13,7 +14,7 @@ fn output(edit world: World) -> List<Int> {
 }
 
 test "a plentiful synonym dissolves the jam, and the chains come out the same" {
-  var world = World(:rare_word)
+  var world = World(:rare_word, Cell { is_upright: each(false, true) })
   words = copy world.tracks[0].strand.words
   before = output(edit world)[0]
   swap_word(edit world, rare_spot, :cgu)

@@ -4,7 +4,7 @@ import ./rules/code { Word }
 import ./world { Spot }
 
 test "one rare word holds up its whole strand, while its twin runs freely" {
-  var world = World(:rare_word)
+  var world = World(:rare_word, Cell { is_upright: each(false, true) })
   world.run(180)
   (jammed, free) = (world.tracks[0], world.tracks[1])
   expect jammed.tally.total >= 5 and free.tally.total >= 2 * jammed.tally.total
