@@ -202,3 +202,14 @@ test "a piece that's dropped on a start is joined to that one, even if its own s
   expect dropped(world, 2, 2, knob) == some(3)
   expect dropped(world, 2, 2, knob.mix(world.tracks[2].rope.knots[0], 0.3)) == some(3)
 }
+
+test "a three-word piece that's moved through open water isn't offered a join" {
+  var world = World(:rare_word)
+  cut(edit world, Spot { track: 0, word: 27 })
+  world.run(2)
+  end = Spot { track: 2, word: 2 }
+  held = Grip { spot: end, goal: world.position(end) + vec2(0, -3) }
+  world.grip = held
+  world.run(1)
+  expect partner(world, held) is none
+}
