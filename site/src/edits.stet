@@ -206,6 +206,9 @@ pub fn partner(world: World, held: Grip) -> Size? {
       and not world.tracks[held.spot.track].strand.is_loop
   }
 
+  // A strand is only offered its own start if it's long enough to be a loop.
+  claim if result == some(held.spot.track) { world.tracks[held.spot.track].strand.words.size >= 12 }
+
   ours = world.tracks[held.spot.track].strand
   if ours.is_loop or held.spot.word < ours.words.size - 2 { return none }
   if (world.position(held.spot) - held.goal).length() > 2 * joining_reach { return none }
