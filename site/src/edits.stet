@@ -196,8 +196,7 @@ pub fn join(edit world: World, front: Size, back: Size) {
 }
 
 // The track whose start a held strand would be joined to, if it were dropped now. It has to be held
-// by its end, and that end has to have been brought close. A short piece's own start is always
-// within reach, so the nearest start wins.
+// by its end, and that end has to have been brought close. The nearest start wins.
 pub fn partner(world: World, held: Grip) -> Size? {
   // A loop has no ends, so it's never offered a join, or offered for one.
   claim if result is some(back) {
@@ -215,6 +214,7 @@ pub fn partner(world: World, held: Grip) -> Size? {
 
   var nearest: Size? = none, least = joining_reach
   for index, other in world.tracks {
+    if index == held.spot.track and ours.words.size < shortest_loop { continue }
     distance = (other.rope.knots[0] - held.goal).length()
     if distance < least and not other.strand.is_loop { (nearest, least) = (index, distance) }
   }
