@@ -119,3 +119,27 @@ test "whatever a student does, running or paused, readers aren't crushed and soo
   expect run_watching(edit world, 6 * ticks_a_second) > 0.5
   expect smallest_radius(world) > 1
 }
+
+// Cuts some words out of the first strand, which leaves three pieces end to end.
+fn cut_out(edit world: World, from: Size, length: Size) {
+  edits.cut(edit world, Spot { track: 0, word: from + length })
+  edits.cut(edit world, Spot { track: 0, word: from })
+}
+
+// Drops an end `short` of a start with no time to move, as when paused. Returns whether they
+// joined.
+fn drop_at_once(edit world: World, front: Size, back: Size, short: F32) -> Bool {
+  spot = Spot { track: front, word: world.tracks[front].strand.words.size - 1 }
+  start = world.tracks[back].rope.knots[0]
+  held = Grip { spot, goal: start + (world.position(spot) - start).normalize_or_zero() * short }
+  if edits.partner(world, held) != some(back) { return false }
+  edits.join(edit world, front, back) catch edits.Refusal(_) { return false }
+  true
+}
+
+test "readers aren't crushed by a drop across six words that have just been cut out" {
+  var world = World(:rivals)
+  cut_out(edit world, 4, 6)
+  _ = drop_at_once(edit world, 0, 2, short: 2.9)
+  expect run_watching(edit world, 2 * ticks_a_second) > 1
+}
