@@ -143,3 +143,31 @@ test "readers aren't crushed by a drop across six words that have just been cut 
   _ = drop_at_once(edit world, 0, 2, short: 2.9)
   expect run_watching(edit world, 2 * ticks_a_second) > 1
 }
+
+test "whatever has just been cut out of a strand, no join that's offered crushes a reader" {
+  set_time_limit(10m)
+  (home, steps_parting) = (Cell { is_upright: each(false, true) }, each(0, 10, 40))
+  var joins = 0
+  for lesson in Lesson.all {
+    begun = World(lesson, home)
+    for length in 3..8 {
+      for from in 3..begun.tracks[0].strand.words.size - length - 2 by 3 {
+        var pieces = copy begun
+        cut_out(edit pieces, from, length)
+        for _ in 0..steps_parting { pieces.step() }
+        for front in 0..pieces.tracks.size {
+          for back in 0..pieces.tracks.size {
+            var world = copy pieces
+            if drop_at_once(edit world, front, back, 0)
+                or drop_at_once(edit world, front, back, 2.9) {
+              expect run_watching(edit world, ticks_a_second) > 0.9
+              joins += 1
+            }
+          }
+        }
+      }
+    }
+  }
+
+  expect joins >= 100
+}
