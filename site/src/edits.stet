@@ -9,8 +9,9 @@ const most_strands = 8
 const shortest_loop = 12
 const longest_strand = 48
 
-// A strand's end can be joined to a start that's this near.
+// A held end can be joined to a start that's this near to the pointer, and this near to the end.
 const joining_reach: F32 = 3
+const widest_span: F32 = 6
 
 pub table Refusal | reason: Str {
   near_an_end     | "That's too near the end. Each piece needs three words, to hold a reader."
@@ -210,7 +211,6 @@ pub fn partner(world: World, held: Grip) -> Size? {
 
   ours = world.tracks[held.spot.track].strand
   if ours.is_loop or held.spot.word < ours.words.size - 2 { return none }
-  if (world.position(held.spot) - held.goal).length() > 2 * joining_reach { return none }
 
   var nearest: Size? = none, least = joining_reach
   for index, other in world.tracks {
@@ -219,5 +219,22 @@ pub fn partner(world: World, held: Grip) -> Size? {
     if distance < least and not other.strand.is_loop { (nearest, least) = (index, distance) }
   }
 
-  nearest
+  back = try nearest
+  if can_tie(world, held.spot.track, back) { back } else { none }
+}
+
+// Tied ends snap together, and would crush the readers of anything that lay between them.
+fn can_tie(world: World, front: Size, back: Size) -> Bool {
+  span = world.span(front, back)
+  (end, start) = (world.tracks[front].rope.end(), world.tracks[back].rope.knots[0])
+  for index, other in world.tracks {
+    for word, knot in other.rope.knots {
+      is_tip =
+        (index == front and word >= other.rope.knots.size - 2) or (index == back and word < 2)
+      detour = (knot - end).length() + (start - knot).length() - span
+      if detour < 0.5 and not is_tip { return false }
+    }
+  }
+
+  span < widest_span
 }

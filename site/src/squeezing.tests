@@ -65,9 +65,7 @@ fn drag_and_drop(edit world: World, front: Size, back: Size, short: F32) -> F32 
 test "readers are only squeezed a little when a strand is dragged to another, and joined to it" {
   set_time_limit(10m)
   home = Cell { is_upright: each(false, true) }
-
-  // Ends that are tied from as far apart as they can be may whip, for a quarter of a second.
-  (short, floor): (F32, F32) = each((0, 1), (2.9, 0.5))
+  short: F32 = each(0, 2.9)
   var joins = 0
   for lesson in Lesson.all {
     for word in [3, 10, 17] {
@@ -80,8 +78,7 @@ test "readers are only squeezed a little when a strand is dragged to another, an
           var world = copy pieces
           expect drag_and_drop(edit world, front, back, short) > 1
           if world.tracks.size == pieces.tracks.size { continue }
-          radii = List.filled_by(3 * ticks_a_second, _ => run_watching(edit world, 1))
-          expect radii.all(radius => radius > floor) and radii.count(radius => radius <= 1) <= 15
+          expect run_watching(edit world, 3 * ticks_a_second) > 1
           joins += 1
         }
       }

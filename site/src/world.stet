@@ -75,6 +75,11 @@ pub fn World.word_near(self, at: Vec2) -> Spot? {
   nearest
 }
 
+// How far it is from one strand's end to another's start.
+pub fn World.span(self, front: Size, back: Size) -> F32 {
+  (@tracks[back].rope.knots[0] - @tracks[front].rope.end()).length()
+}
+
 // The track that a reader is on, and its place in the queue there. It has to be on one.
 pub fn World.seat_of(self, id: Size) -> (Size, Size) {
   for index, track in @tracks {

@@ -80,18 +80,20 @@ pub fn average(points: [Vec2]) -> Vec2 {
   total / F32(points.size)
 }
 
+pub fn Rope.end(self) -> Vec2 { @knots[@knots.size - 1] }
+
 // How far apart its ends are.
-pub fn Rope.gap(self) -> F32 { (@knots[0] - @knots[@knots.size - 1]).length() }
+pub fn Rope.gap(self) -> F32 { (@knots[0] - @end()).length() }
 
 // The middle of the gap between its ends.
-fn Rope.mouth(self) -> Vec2 { @knots[0].mix(@knots[@knots.size - 1], 0.5) }
+fn Rope.mouth(self) -> Vec2 { @knots[0].mix(@end(), 0.5) }
 
 fn Rope.facing(self) -> Vec2 { (@mouth() - @center()).normalize_or_zero() }
 
 // Whether a point would be inside the rope if a straight line joined its ends. A ray from such a
 // point crosses that outline an odd number of times.
 fn Rope.surrounds(self, at: Vec2) -> Bool {
-  var is_inside = false, from = @knots[@knots.size - 1] - at
+  var is_inside = false, from = @end() - at
   for knot in @knots {
     to = knot - at
     if (from.y > 0) != (to.y > 0) and (from.cross(to) > 0) == (to.y > 0) {
@@ -278,7 +280,7 @@ fn Rope.part_from(edit self, edit other: Rope, way: Vec2, home: Cell) {
 fn Rope.glide(edit self, wanted: Vec2, home: Cell) {
   var slide = wanted
   if @is_closing() and @waited <= last_resort {
-    for end in [@knots[0], @knots[@knots.size - 1]] {
+    for end in [@knots[0], @end()] {
       slide = home.confine(end + slide, margin) - home.confine(end, margin)
     }
   }
