@@ -1,7 +1,8 @@
 // These drag a strand as a person does: the pointer moves at a hand's speed, and then rests.
 import shading { Vec2 }
 import ./edits
-import ./motion/cell { step_toward, ticks_a_second }
+import ./lessons { Lesson }
+import ./motion/cell { Cell, step_toward, ticks_a_second }
 import ./world { Grip, Spot, World }
 
 // Where the knob is drawn, a word's length before the strand's start.
@@ -32,4 +33,48 @@ test "a cut is mended by a drop on the knob, even if the pointer has rested ther
   held = drag_to_knob(edit world, 0, 2, speed: 20)
   world.run(2)
   expect edits.partner(world, held) == some(2)
+}
+
+// Whether the end arrives within four seconds. On its way, its strand's body may shove the knob
+// from under the pointer, and that doesn't count.
+fn wait_for_offer(edit world: World, held: Grip, back: Size) -> Bool {
+  for _ in 0..4 * ticks_a_second {
+    if edits.partner(world, held) == some(back) {
+      return (knob(world, back) - held.goal).length() < 1
+    }
+
+    world.step()
+  }
+
+  false
+}
+
+test "a join that's offered with the pointer on the knob stays on offer for long enough to drop" {
+  set_time_limit(10m)
+  home = Cell { is_upright: each(false, true) }
+  speed: F32 = each(6, 20)
+  var offers = 0
+  for lesson in Lesson.all {
+    for word in [3, 10, 17] {
+      var pieces = World(lesson, home)
+      edits.cut(edit pieces, Spot { track: 0, word })
+      pieces.run(2)
+      for front in 0..pieces.tracks.size {
+        for back in 0..pieces.tracks.size {
+          if front == back { continue }
+          var world = copy pieces
+          held = drag_to_knob(edit world, front, back, speed)
+          if not wait_for_offer(edit world, held, back) { continue }
+          offers += 1
+          for _ in 0..2 * ticks_a_second {
+            world.step()
+            expect edits.partner(world, held) == some(back)
+          }
+        }
+      }
+    }
+  }
+
+  // There are 108 ways. In the rest, the strands get in each other's way.
+  expect offers >= 40
 }
