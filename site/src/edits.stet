@@ -1,12 +1,11 @@
 // What a student can do to the strands. Each edit changes a strand and its rope together.
 import ./rules/code { Word }
 import ./rules/strand { Strand }
-import ./track { Track }
+import ./track { Track, shortest_loop }
 import ./world { Grip, Spot, World }
 
 // These limits come from the room that there is in the cell, and not from the rules.
 const most_strands = 8
-const shortest_loop = 12
 const longest_strand = 48
 
 // A held end can be joined to a start that's this near to the pointer, and this near to the end.
@@ -197,7 +196,7 @@ pub fn join(edit world: World, front: Size, back: Size) {
 }
 
 // The track whose start a held strand would be joined to, if it were dropped now. It has to be held
-// by its end, and that end has to have been brought close. The nearest start wins.
+// by its end, and that end has to have been brought close, with nothing in the way.
 pub fn partner(world: World, held: Grip) -> Size? {
   // A loop has no ends, so it's never offered a join, or offered for one.
   claim if result is some(back) {
@@ -209,17 +208,7 @@ pub fn partner(world: World, held: Grip) -> Size? {
   // A strand is only offered its own start if it's long enough to be a loop.
   claim if result == some(held.spot.track) { world.tracks[held.spot.track].strand.words.size >= 12 }
 
-  ours = world.tracks[held.spot.track].strand
-  if ours.is_loop or held.spot.word < ours.words.size - 2 { return none }
-
-  var nearest: Size? = none, least = joining_reach
-  for index, other in world.tracks {
-    if index == held.spot.track and ours.words.size < shortest_loop { continue }
-    distance = (other.rope.knots[0] - held.goal).length()
-    if distance < least and not other.strand.is_loop { (nearest, least) = (index, distance) }
-  }
-
-  back = try nearest
+  back = try world.start_near(held, joining_reach)
   if can_tie(world, held.spot.track, back) { back } else { none }
 }
 

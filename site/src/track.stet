@@ -3,6 +3,9 @@ import ./motion/rope { Rope, clearance }
 import ./rules/strand { Strand }
 import ./tally { Tally }
 
+// A strand with fewer words can't bend far enough.
+pub const shortest_loop = 12
+
 // The rope has a knot for each of the strand's words.
 pub data Track { name: Text, strand: Strand, rope: Rope, tally: Tally = Tally() }
 

@@ -6,10 +6,11 @@ import ./motion/cell { Cell, tick }
 import ./motion/crumb { Crumb }
 import ./motion/curl { Curl }
 import ./motion/ribosome { Ribosome }
+import ./motion/rope { clearance }
 import ./motion/swarm { Swarm }
 import ./rules/code { Bead, Word }
 import ./rules/strand { Reader }
-import ./track { Track }
+import ./track { Track, shortest_loop }
 import ./traffic
 
 // One word of one track, by their positions.
@@ -75,6 +76,22 @@ pub fn World.word_near(self, at: Vec2) -> Spot? {
   nearest
 }
 
+// If a strand is held by its end, the track with the nearest start that it could be joined to, of
+// those within `reach` of the pointer.
+pub fn World.start_near(self, held: Grip, reach: F32) -> Size? {
+  ours = @tracks[held.spot.track].strand
+  if ours.is_loop or held.spot.word < ours.words.size - 2 { return none }
+
+  var nearest: Size? = none, least = reach
+  for index, other in @tracks {
+    if index == held.spot.track and ours.words.size < shortest_loop { continue }
+    distance = (other.rope.knots[0] - held.goal).length()
+    if distance < least and not other.strand.is_loop { (nearest, least) = (index, distance) }
+  }
+
+  nearest
+}
+
 // How far it is from one strand's end to another's start.
 pub fn World.span(self, front: Size, back: Size) -> F32 {
   (@tracks[back].rope.knots[0] - @tracks[front].rope.end()).length()
@@ -131,9 +148,13 @@ fn World.move_ropes(edit self) {
   }
 }
 
-// The pull eases off as readers get squeezed, so that a drag can't crush a strand.
+// The pull eases off as readers get squeezed, so that a drag can't crush a strand. It stops when
+// the end has all but reached a start that the pointer is near, or it would push that away.
 fn World.drag(edit self) {
   held = @grip else return
+  near = clearance + 1
+  if @start_near(held, near) is some(back) and @span(held.spot.track, back) < near { return }
+
   tightest = @ribosomes.map(body => body.radius).min() else ribosome.full_radius
   effort = max(smoothstep(1.3, 1.5, tightest), 0.1)
   @tracks[held.spot.track].rope.pull(held.spot.word, held.goal, @cell, effort)

@@ -28,7 +28,7 @@ pub view Legend() {
     <dd>"A finished chain curls into a shape that its beads decide."</dd>
     <dt>"Strands" <small>"messenger RNAs"</small></dt>
     <dd>
-      "Drag one to move it. Drop its arrow on any knob to join them. Scroll or pinch to look closer."
+      "Drag one to move it. Hold its arrow on a knob till a dotted line shows, and drop it to join them. Scroll or pinch to look closer."
     </dd>
   </dl>
 }
