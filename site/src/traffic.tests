@@ -1,6 +1,9 @@
+import shading { direction }
 import ./edits
 import ./motion/cell { Cell, ticks_a_second }
+import ./motion/rope { Rope }
 import ./rules/code { Word }
+import ./track { Track }
 import ./world { Spot }
 
 test "one rare word holds up its whole strand, while its twin runs freely" {
@@ -140,4 +143,20 @@ test "some readers leave a loop even when they have room to go round again" {
   }
 
   expect 0 < left < chances / 5
+}
+
+// ## Letting go
+
+test "a reader that finishes a strand that was once a backward loop doesn't back into its queue" {
+  var world = World(:roundabout)
+  backward = Rope(List.filled_by(21, k => direction(F32(k) * -0.28) * 3.6))
+  world.tracks = [Track { ..world.tracks[0], rope: backward }]
+  edits.join(edit world, 0, 0)
+  world.run(5)
+  edits.cut(edit world, Spot { track: 0, word: 0 })
+  while world.tracks[0].strand.readers.first()?.at != 20 { world.step() }
+  leader = world.tracks[0].strand.readers[0].id
+  while world.ribosomes[leader].is_reading() { world.step() }
+  rope = world.tracks[0].rope
+  expect world.ribosomes[leader].job is :idle(goal) and (goal - rope.end()).dot(rope.exit()) > 0
 }
