@@ -1,4 +1,4 @@
-import shading { direction }
+import shading { Vec2, direction }
 import ./edits
 import ./motion/cell { Cell, ticks_a_second }
 import ./motion/rope { Rope }
@@ -159,4 +159,44 @@ test "a reader that finishes a strand that was once a backward loop doesn't back
   while world.ribosomes[leader].is_reading() { world.step() }
   rope = world.tracks[0].rope
   expect world.ribosomes[leader].job is :idle(goal) and (goal - rope.end()).dot(rope.exit()) > 0
+}
+
+// Each reader on a strand, and the way that it's going.
+fn headings(world: World) -> List<(Size, Vec2)> {
+  world.tracks.flat_map(track => track.strand.readers.map(reader => {
+    along = F32(reader.at)
+    (reader.id, track.rope.point(along + 1) - track.rope.point(along - 1))
+  }))
+}
+
+test "whichever way a strand curls, a reader that lets go coasts on the way that it was going" {
+  set_time_limit(5m)
+  var world = World(:roundabout), leavers = 0
+  turn: F32 = each(0.28, -0.28)
+  world.tracks = [
+    Track {
+      ..world.tracks[0],
+      rope: Rope(List.filled_by(21, k => direction(F32(k) * turn) * 3.6)),
+    },
+  ]
+  edits.join(edit world, 0, 0)
+  world.run(5)
+
+  // They let go at the end of a loop, behind a cut in it, and at the end of the open strand.
+  for now in 0..240 * ticks_a_second {
+    before = headings(world)
+    if now == 180 * ticks_a_second {
+      edits.cut(edit world, Spot { track: 0, word: 15 })
+    } else {
+      world.step()
+    }
+
+    for (id, heading) in before {
+      :idle(goal) = world.ribosomes[id].job else continue
+      expect (goal - world.ribosomes[id].at).dot(heading) > 0
+      leavers += 1
+    }
+  }
+
+  expect leavers >= 10
 }
