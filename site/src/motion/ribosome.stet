@@ -21,6 +21,7 @@ pub data Ribosome {
   at: Vec2,
   job: Job,
   up: Vec2 = vec2(0, -1),
+  winding: F32 = 1,  // That of the last rope that it rode on, which says which way is forward.
   tail: Tail = Tail {},
   radius: F32 = full_radius,
   waited: F32 = 0,  // Seconds since it last moved.
@@ -44,7 +45,7 @@ pub fn Ribosome.spout(self) -> Vec2 { @at + @up * 1.3 }
 
 // Leaves its strand, and coasts on a little way.
 pub fn Ribosome.let_go(edit self, home: Cell) {
-  @job = :idle(home.confine(@at + @up.perpendicular() * 4.0, 3))
+  @job = :idle(home.confine(@at + @up.perpendicular() * (@winding * 4), 3))
   (@waited, @called) = (0, 0)
 }
 
@@ -74,6 +75,7 @@ pub fn Ribosome.ride(edit self, rope: Rope, word: Size, has_room: Bool) {
   @job = :reading(lag)
   @at = rope.point(along)
   @up = turn_toward(@up, rope.up(along), 20)
+  @winding = rope.winding
   @waited += tick
   @called = if has_room { @called + tick } else { 0 }
 }
@@ -84,7 +86,7 @@ pub fn Ribosome.sit(edit self, rope: Rope, word: Size) {
   along = F32(word) - lag
   shift = rope.point(along) - @at
   for edit link in @tail.links { link.at += shift }
-  (@at, @up) = (rope.point(along), rope.up(along))
+  (@at, @up, @winding) = (rope.point(along), rope.up(along), rope.winding)
 }
 
 pub fn Ribosome.update_look(edit self) {

@@ -32,7 +32,7 @@ pub type Rope {
   pub readonly knots: List<Vec2>,
   pub readonly is_ring: Bool = false,
   pub readonly is_linked: Bool = false,
-  winding: F32 = 1,
+  pub readonly winding: F32 = 1,
   waited: F32 = 0,           // Seconds that it has been closing for.
   is_blocked: Bool = false,  // Whether another rope has been found inside it since its last step.
 }
