@@ -200,3 +200,16 @@ test "whichever way a strand curls, a reader that lets go coasts on the way that
 
   expect leavers >= 10
 }
+
+test "a reader that has just left a loop isn't still whole when it lies on another" {
+  set_time_limit(5m)
+  var world = World(:roundabout, Cell { is_upright: true })
+  edits.join(edit world, 0, 0)
+  for _ in 0..60 * ticks_a_second {
+    world.step()
+    whole = world.ribosomes.filter(body => body.assembled > 0.5)
+    for later, body in whole {
+      expect whole[..later].all(other => (other.at - body.at).length() > 1.9)
+    }
+  }
+}
