@@ -66,6 +66,15 @@ fn expect_agreement(world: World) {
   }
 
   expect bodies_are_apart(world)
+
+  // A reader that's off its strand may only pass under a seated one once it has fallen apart.
+  for adrift in world.ribosomes {
+    if adrift.is_reading() or adrift.assembled < 0.5 { continue }
+    expect world.ribosomes.all(
+      body => not body.is_reading() or (body.at - adrift.at).length() > 2.4
+    )
+  }
+
   expect Set.of(world.tracks.map(lane => lane.name)).size == world.tracks.size
   expect world.tracks.all(lane => lane.rope.knots.size == lane.strand.words.size)
 }
@@ -95,6 +104,13 @@ test "whatever is done to the strands, the bodies agree with the rules" (
     expect_agreement(world)  // This is what a paused page shows.
     for _ in 0..Int(play.choice) % 4 * 40 { step_and_check(edit world) }
   }
+}
+
+test "they still agree while readers go round a loop, leave it and board it, for a minute" {
+  set_time_limit(5m)
+  var world = World(Lesson.all[each(0..Lesson.all.size)], Cell { is_upright: each(false, true) })
+  edits.join(edit world, 0, 0)
+  for _ in 0..60 * cell.ticks_a_second { step_and_check(edit world) }
 }
 
 test "readers are only squeezed a little when strands are looped and dragged together" {
