@@ -125,7 +125,7 @@ pub fn World.step(edit self) {
   @ticks += 1
   @move_ropes()
   traffic.step(edit self)
-  ribosome.squeeze(edit @ribosomes)
+  ribosome.keep_apart(edit @ribosomes)
   @grow_tails()
   @drift_curls()
   for edit speck in @crumbs { speck.step() }
@@ -210,6 +210,5 @@ pub fn World.settle(edit self) {
     for reader in track.strand.readers { @ribosomes[reader.id].sit(track.rope, reader.at) }
   }
 
-  ribosome.give_way(edit @ribosomes)
-  ribosome.squeeze(edit @ribosomes)
+  ribosome.keep_apart(edit @ribosomes)
 }

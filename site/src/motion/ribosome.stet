@@ -99,9 +99,15 @@ pub fn Ribosome.update_look(edit self) {
   @alarm = mix(@alarm, smoothstep(patience - 1, patience + 1, @waited), 1.2 * tick)
 }
 
+// Call this whenever a body may have moved.
+pub fn keep_apart(edit bodies: [Ribosome]) {
+  give_way(edit bodies)
+  squeeze(edit bodies)
+}
+
 // Bodies are soft. Where a strand is bent hard or crushed, its readers shrink until they just
 // touch.
-pub fn squeeze(edit bodies: [Ribosome]) {
+fn squeeze(edit bodies: [Ribosome]) {
   for edit body in bodies { body.radius = full_radius }
   for later in 0..bodies.size {
     for earlier in 0..later {
@@ -113,12 +119,14 @@ pub fn squeeze(edit bodies: [Ribosome]) {
   }
 }
 
-// A reader that's off its strand falls apart at once if it's lying where another has been put.
-pub fn give_way(edit bodies: [Ribosome]) {
+// The nearer a reader that's off its strand is to a seated one, the further it has fallen apart.
+fn give_way(edit bodies: [Ribosome]) {
   seats = bodies.filter(body => body.is_reading()).map(body => body.at)
   for edit body in bodies {
-    if not body.is_reading() and seats.any(seat => (seat - body.at).length() < 2.5) {
-      (body.assembled, body.alarm) = (0, 0)
+    if body.is_reading() { continue }
+    for seat in seats {
+      most = smoothstep(2, 3, (seat - body.at).length())
+      (body.assembled, body.alarm) = (min(body.assembled, most), min(body.alarm, most))
     }
   }
 }
