@@ -28,3 +28,11 @@ test "while a drop would join two strands, a line runs from the held end to the 
   world.grip = Grip { spot: Spot { track: 0, word: 5 }, goal: start }
   expect guide(world, :nothing).is_empty()
 }
+
+test "beside a loop's join, the scissors are shown at the join, since that's where it parts" {
+  var world = World(:rare_word)
+  edits.join(edit world, 0, 0)
+  world.run(8)
+  [shown] = guide(world, :gap(Spot { track: 0, word: 2 })) else panic("there's one blade")
+  expect (shown.from.mix(shown.to, 0.5) - world.tracks[0].rope.point(-0.5)).length() < 0.01
+}
