@@ -36,3 +36,18 @@ test "beside a loop's join, the scissors are shown at the join, since that's whe
   [shown] = guide(world, :gap(Spot { track: 0, word: 2 })) else panic("there's one blade")
   expect (shown.from.mix(shown.to, 0.5) - world.tracks[0].rope.point(-0.5)).length() < 0.01
 }
+
+test "every cut of a strand or a closed loop falls where its line was shown" {
+  var begun = World(:rare_word)
+  edits.join(edit begun, 0, 0)
+  begun.run(8)
+  track = each(0, 1)
+  for word in 0..30 {
+    var world = copy begun
+    [shown] = guide(world, :gap(Spot { track, word })) else panic("there's one blade")
+    edits.cut(edit world, Spot { track, word }) catch edits.Refusal(_) { continue }
+    piece = if track == 0 { 0 } else { 2 }
+    (end, start) = (world.tracks[track].rope.end(), world.tracks[piece].rope.knots[0])
+    expect (shown.from.mix(shown.to, 0.5) - end.mix(start, 0.5)).length() < 0.01
+  }
+}
