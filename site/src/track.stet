@@ -1,6 +1,6 @@
 // A strand together with its shape in the water.
 import ./motion/rope { Rope, clearance }
-import ./rules/strand { Strand }
+import ./rules/strand { Strand, footprint }
 import ./tally { Tally }
 
 // A strand with fewer words can't bend far enough.
@@ -24,11 +24,19 @@ pub fn Track.close(edit self) {
   @rope.close()
 }
 
-// Opens a loop just before this word. A cut that's within two words of the join undoes the join.
-pub fn Track.open_at(edit self, at: Size) {
+// The word that a cut before this one really falls before. Within two words of a loop's join, it
+// undoes the join.
+pub fn Track.cut_point(self, aimed: Size) -> Size {
+  is_inside = footprint <= aimed <= @strand.words.size - footprint
+  if @strand.is_loop and not is_inside { 0 } else { aimed }
+}
+
+// Opens a loop, so that it starts at the cut.
+pub fn Track.open_at(edit self, aimed: Size) {
+  at = @cut_point(aimed)
   @strand.open_loop()
   @rope.open()
-  if not @strand.can_cut(at) { return }
+  if at == 0 { return }
 
   var turned = @strand.cut(at)
   turned.join(@strand)

@@ -91,7 +91,7 @@ pub fn guide(world: World, focus: Focus) -> List<Thread> {
 
 fn blade(world: World, before: Spot) -> Thread {
   rope = world.tracks[before.track].rope
-  along = F32(before.word) - 0.5
+  along = F32(world.tracks[before.track].cut_point(before.word)) - 0.5
   reach = rope.up(along) * 1.5
   Thread {
     from: rope.point(along) - reach,
