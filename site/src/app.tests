@@ -136,6 +136,15 @@ test "a word's card offers its synonyms, and swaps it here or throughout" {
   expect not tab.is_visible(css(".picker"))
 }
 
+test "pressing Enter on Next word again and again swaps nothing" {
+  set_time_limit(3m)
+  tab = open_page()
+  tab.press_in(css(".tag", showing: "A"), "enter")
+  tab.focus("Next word")
+  for _ in 0..8 { tab.press("enter") }
+  expect tab.texts(css(".picker hgroup > *")) == ["CUG means leucine", "Word 30 of strand A"]
+}
+
 // Which word of which strand is at a place, as its card says.
 fn word_at(tab: BrowserTab, at: Vec2) -> Text {
   tab.click("Swap")
