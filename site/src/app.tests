@@ -145,6 +145,22 @@ test "pressing Enter on Next word again and again swaps nothing" {
   expect tab.texts(css(".picker hgroup > *")) == ["CUG means leucine", "Word 30 of strand A"]
 }
 
+test "the focus stays on a card's arrow all the way round a strand, in either direction" {
+  set_time_limit(5m)
+  tab = open_page()
+  tab.click("Roundabout")
+  tab.press_in(css(".tag", showing: "A"), "enter")
+  for arrow in ["Next word", "Previous word"] {
+    tab.focus(arrow)
+    for _ in 0..21 {
+      tab.press("enter")
+      expect tab.is_focused(arrow)
+    }
+
+    expect tab.texts(css(".picker p")) == ["Word 1 of strand A"]
+  }
+}
+
 // Which word of which strand is at a place, as its card says.
 fn word_at(tab: BrowserTab, at: Vec2) -> Text {
   tab.click("Swap")
