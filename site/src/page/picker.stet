@@ -12,9 +12,16 @@ var swaps_throughout = true
 pub view Picker(spot: Spot) {
   // The card stays where it opened, so that its buttons hold still while the strand sways.
   var anchor = viewport.current.to_pixel(session.world.position(spot)).to_f64()
-  var opened_on = session.world.word_at(spot)
+
+  // The word's own button has the focus to begin with, but mustn't take it from the arrows.
+  var has_stepped = false
   live word = session.world.word_at(spot)
   live repeats = session.world.tracks[spot.track].strand.words.count(other => other == @word)
+
+  fn step(words: Int) {
+    @has_stepped = true
+    session.pick_neighbor(words)
+  }
 
   <floating.Panel
     id="picker"
@@ -31,11 +38,11 @@ pub view Picker(spot: Spot) {
         <button
           class="ghost icon small"
           aria-label="Previous word"
-          on.click={session.pick_neighbor(-1)}
+          on.click={step(-1)}
         >
           <Icon name={icons.chevron_left}/>
         </button>
-        <button class="ghost icon small" aria-label="Next word" on.click={session.pick_neighbor(1)}>
+        <button class="ghost icon small" aria-label="Next word" on.click={step(1)}>
           <Icon name={icons.chevron_right}/>
         </button>
       </header>
@@ -43,7 +50,7 @@ pub view Picker(spot: Spot) {
         <Synonym
           word={synonym}
           aria-pressed={synonym == @word}
-          autofocus={synonym == @opened_on}
+          autofocus={synonym == @word and not @has_stepped}
           on.click={session.swap_word(spot, synonym, @swaps_throughout)}
         />
       }
