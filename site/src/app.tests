@@ -161,6 +161,15 @@ test "the focus stays on a card's arrow all the way round a strand, in either di
   }
 }
 
+test "a tap on another word moves the card to it" {
+  set_time_limit(3m)
+  tab = open_page()
+  knots = World(:rare_word).tracks[0].rope.knots
+  for word in [2, 27] { tap(tab, knots[word]) }
+  box = tab.bounding_box(css(".picker"))
+  expect (box.x + box.width / 2.0).is_near(F64(fitted.to_pixel(knots[27]).x), 2.0)
+}
+
 // Which word of which strand is at a place, as its card says.
 fn word_at(tab: BrowserTab, at: Vec2) -> Text {
   tab.click("Swap")
