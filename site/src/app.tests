@@ -170,6 +170,40 @@ test "a tap on another word moves the card to it" {
   expect (box.x + box.width / 2.0).is_near(F64(fitted.to_pixel(knots[27]).x), 2.0)
 }
 
+// Opens a card by a tap on one of A's words, or from the keyboard by a strand's tag.
+fn open_card(tab: BrowserTab, way: Str) {
+  match way.to_int() {
+    some(word) => tap(tab, World(:rare_word).tracks[0].rope.knots[word])
+    none => tab.press_in(css(".tag", showing: way), "enter")
+  }
+}
+
+fn card_state(tab: BrowserTab) -> (Text, F64, F64, List<Text>) {
+  box = tab.bounding_box(css(".picker"))
+  (tab.texts(css(".picker p")).join(""), box.x, box.y, tab.texts(css(".picker :focus b")))
+}
+
+test "a card opens in the same place and with the same focus, whatever card was open before" {
+  set_time_limit(5m)
+  tab = open_page()
+  ways = ["14", "24", "A", "B"]
+  for way in ways {
+    open_card(tab, way)
+    alone = card_state(tab)
+    expect alone.3.size == 1
+    for earlier in ways {
+      tab.press("escape")
+      open_card(tab, earlier)
+      tab.click("Next word")
+      open_card(tab, way)
+      expect card_state(tab) == alone
+    }
+
+    tab.press("escape")
+    expect not tab.is_visible(css(".picker"))
+  }
+}
+
 // Which word of which strand is at a place, as its card says.
 fn word_at(tab: BrowserTab, at: Vec2) -> Text {
   tab.click("Swap")
