@@ -71,7 +71,7 @@ view Page() {
       <p class="alert warning no-gpu">"This page needs WebGPU."</p>
     }
     <controls.BottomBar/>
-    if session.picked is some(spot) { <Picker spot={spot}/> }
+    if session.picked is some(spot) { <Picker key={session.pick_count} spot={spot}/> }
     <controls.Dialogs/>
     <toasts.ToastList/>
     <tooltips.Tooltips/>

@@ -27,7 +27,6 @@ pub view Picker(spot: Spot) {
     id="picker"
     anchor={:point(@anchor.x, @anchor.y)}
     placement={floating.Placement { align: :center, gap: 44 }}
-    on.dismiss={session.pick(none)}
   >
     <div class="picker" role="dialog" aria-label="Synonyms" on.keydown.escape={session.pick(none)}>
       <header>

@@ -16,6 +16,9 @@ pub var is_fast = false
 // The word whose synonyms are on offer.
 pub var picked: Spot? = none
 
+// Each pick gets a card of its own, which stays as it steps from word to word.
+pub var pick_count = 0
+
 // Seconds that have passed, but don't yet add up to a step.
 var unspent: F32 = tick / 4
 
@@ -46,7 +49,10 @@ pub fn pass_time(seconds: F32) {
 
 // ## Editing
 
-pub fn pick(spot: Spot?) { @picked = spot }
+pub fn pick(spot: Spot?) {
+  @picked = spot
+  @pick_count += 1
+}
 
 pub fn pick_neighbor(step: Int) {
   spot = @picked else return
