@@ -234,6 +234,15 @@ test "the scissors show where they'll cut, cut there, and say why when they can'
   expect twin.crumbs.count(crumb => bead_shows(tab, crumb.link)) >= 20
 }
 
+test "a right click with the scissors cuts nothing" {
+  set_time_limit(3m)
+  tab = open_page()
+  tab.click("Cut")
+  point_at(tab, World(:rare_word).tracks[0].rope.point(9.4))
+  tab.right_click(css("canvas"))
+  expect tab.texts(css(".tag b")) == ["A", "B"]
+}
+
 test "the loop tool closes a strand, and a word's card opens it again" {
   set_time_limit(3m)
   tab = open_page()
