@@ -243,6 +243,23 @@ test "a right click with the scissors cuts nothing" {
   expect tab.texts(css(".tag b")) == ["A", "B"]
 }
 
+test "with any tool, a right click leaves the page as it was, and the next tap works" {
+  set_time_limit(3m)
+  tab = open_page()
+  for tool in ["Swap", "Cut", "Loop"] {
+    tab.click(tool)
+    at = World(:rare_word).tracks[0].rope.point(14.4)
+    point_at(tab, at)
+    before = tab.screen()
+    tab.right_click(css("canvas"))
+    expect tab.screen() == before
+    tab.click("Swap")
+    tap(tab, at)
+    expect tab.is_visible("Word 15 of strand A") and tab.is_visible("Make a loop")
+    tab.press("escape")
+  }
+}
+
 test "the loop tool closes a strand, and a word's card opens it again" {
   set_time_limit(3m)
   tab = open_page()
