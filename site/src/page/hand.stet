@@ -45,6 +45,7 @@ fn pixel_of(event: PointerEvent) -> Vec2 { vec2(F32(event.x), F32(event.y)) }
 fn place_of(event: PointerEvent) -> Vec2 { viewport.current.to_cell(pixel_of(event)) }
 
 pub fn press(event: PointerEvent) {
+  if event.button != 0 { return }
   @pointers.press(event)
   @pressed_at = if @pointers.count() == 1 { place_of(event) } else { none }
   session.hold(none)
