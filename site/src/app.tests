@@ -321,6 +321,20 @@ test "a pinch zooms in, and a tap still finds the word that's under it" {
   expect word_at(tab, knot) == "Word 25 of strand A"
 }
 
+test "the keyboard can zoom in, look around and zoom out again" {
+  set_time_limit(3m)
+  tab = open_page()
+  tag = css(".tag", showing: "A")
+  whole = tab.bounding_box(tag)
+  tab.press_in(css("canvas"), "+")
+  zoomed = tab.bounding_box(tag)
+  expect zoomed.x < whole.x - 20.0
+  tab.press("left")
+  expect tab.bounding_box(tag).x > zoomed.x + 20.0
+  tab.press("0")
+  expect tab.bounding_box(tag) == whole
+}
+
 test "the tags show the jam, and show it gone once the rare word has been swapped" {
   set_time_limit(5m)
   tab = open_page()
