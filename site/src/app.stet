@@ -54,6 +54,7 @@ view Page() {
   >
     <canvas
       role="img"
+      tabindex="0"
       aria-label="A cell, in which readers queue along strands of colored words while carriers bring them beads."
       on.mount={@screen = element}
       on.pointerdown={hand.press(event)}
@@ -62,6 +63,7 @@ view Page() {
       on.pointercancel={hand.cancel(event)}
       on.pointerleave={hand.leave()}
       on.wheel.prevent={viewport.follow(gestures.wheel(event, always_zooms: true))}
+      on.keydown={viewport.follow_key(event)}
       class.pointing={hand.focus is not :nothing}
       class.dragging={session.world.grip is not none}
     ></canvas>

@@ -30,6 +30,8 @@ pub view Legend() {
     <dd>
       "Drag one to move it. Hold its arrow on a knob till a dotted line shows, and drop it to join them. Scroll or pinch to look closer."
     </dd>
+    <dt>"Keyboard"</dt>
+    <dd>"Tab to the cell, and + and - zoom, the arrow keys look around, and 0 shows it all."</dd>
   </dl>
 }
 

@@ -30,3 +30,9 @@ pub fn follow(motion: gestures.Motion) {
   spare = @window.to_f64() * (@zoom.scale - 1.0)
   (@zoom.x, @zoom.y) = (@zoom.x.clamp(-spare.x, 0.0), @zoom.y.clamp(-spare.y, 0.0))
 }
+
+pub fn follow_key(event: KeyEvent) {
+  motion = gestures.key(event, F64(@window.x), F64(@window.y)) else return
+  event.prevent_default()
+  follow(motion)
+}
