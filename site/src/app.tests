@@ -300,6 +300,50 @@ test "a three-word piece joins the start that it's dropped on, and nothing joins
   expect tab.count(css(".toast")) == 0
 }
 
+test "from a strand's tag, the arrow keys drag its end, and only Enter joins it to a start" {
+  set_time_limit(3m)
+  tab = open_page()
+  tab.click("Cut")
+  tap(tab, World(:rare_word).tracks[0].rope.point(9.4))
+  tab.set_frame_rate(15)
+  tab.click("Pause")
+  wait(2s)
+  tag = css(".tag", showing: "A")
+  for giving_up in ["escape", "tab"] {
+    tab.focus(tag)
+    for key in ["right", "up", "up", giving_up] { tab.press(key) }
+    tab.press_in(tag, "enter")
+    expect tab.texts(css(".tag b")) == ["A", "B", "C"] and tab.is_visible(css(".picker"))
+    tab.press("escape")
+  }
+
+  tab.focus(tag)
+  for key in ["right", "up", "up"] { tab.press(key) }
+  wait(1s)
+  tab.press("enter")
+  expect tab.texts(css(".tag b")) == ["A", "B"] and not tab.is_visible(css(".picker"))
+  tab.press("enter")
+  expect tab.is_visible("Word 22 of strand A")
+}
+
+test "each arrow key drags a strand its own way" {
+  set_time_limit(3m)
+  tab = open_page()
+  tab.set_frame_rate(15)
+  tab.click("Pause")
+  tag = css(".tag", showing: "A")
+  for (key, across, down) in [
+    ("right", 1.0, 0.0), ("left", -1.0, 0.0), ("down", 0.0, 1.0), ("up", 0.0, -1.0),
+  ] {
+    before = tab.bounding_box(tag)
+    for _ in 0..6 { tab.press_in(tag, key) }
+    wait(2s)
+    tab.press("escape")
+    after = tab.bounding_box(tag)
+    expect (after.x - before.x) * across + (after.y - before.y) * down > 10.0
+  }
+}
+
 test "a pinch zooms in, and a tap still finds the word that's under it" {
   set_time_limit(3m)
   tab = open_page()
