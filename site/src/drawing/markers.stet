@@ -11,8 +11,15 @@ pub type Focus = nothing | word(Spot) | gap(before: Spot) | ends(track: Size)
 pub data Halo { at: Vec2, radius: F32, color: Rgba }
 
 pub fn halos(world: World, focus: Focus) -> List<Halo> {
-  :word(spot) = focus else return ripples(world)
-  ripples(world) + rings(world, spot)
+  var found = ripples(world)
+  if focus is :word(spot) { found.append(rings(world, spot)) }
+
+  // The keyboard has no pointer to show where a strand is being dragged to.
+  if world.grip is some(held) {
+    found.push(Halo { at: held.goal, radius: 0.4, color: white.opaque() })
+  }
+
+  found
 }
 
 // A ring on the word, and one on each of its carriers.

@@ -51,3 +51,10 @@ test "every cut of a strand or a closed loop falls where its line was shown" {
     expect (shown.from.mix(shown.to, 0.5) - end.mix(start, 0.5)).length() < 0.01
   }
 }
+
+test "a ring shows where a strand is being dragged to" {
+  var world = World(:rare_word)
+  goal = world.position(Spot { track: 1, word: 4 })
+  world.grip = Grip { spot: star, goal }
+  expect halos(world, :nothing).map(halo => halo.at) == [world.position(star), goal]
+}

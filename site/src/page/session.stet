@@ -1,4 +1,5 @@
 // The world that the page shows, and its clock. Only this file changes them.
+import shading { Vec2 }
 import widgets/toasts
 import ../edits
 import ../lessons { Lesson }
@@ -7,6 +8,7 @@ import ../rules/code { Word }
 import ../world { Grip, Spot, World }
 
 const fast_speed = 4
+const nudge_length: F32 = 1.5
 
 pub var lesson = Lesson.rare_word
 pub var world = World(:rare_word, cell_for_window())
@@ -90,6 +92,13 @@ fn join(front: Size, back: Size) {
 }
 
 pub fn hold(grip: Grip?) { @world.grip = grip }
+
+// The keyboard's drag, which takes a strand by its end. Each call moves the goal a little.
+pub fn nudge(track: Size, way: Vec2) {
+  spot = Spot { track, word: @world.tracks[track].strand.words.size - 1 }
+  from = if @world.grip is some(held) and held.spot == spot { held.goal } else { @world.position(spot) }
+  hold(Grip { spot, goal: @world.cell.confine(from + way * nudge_length, 2) })
+}
 
 // A strand's end that's dropped on a start is joined to it.
 pub fn release() {

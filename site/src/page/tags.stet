@@ -70,8 +70,14 @@ pub view Tags() {
       class="plain tag"
       style.left="{pixel.x}px"
       style.top="{pixel.y}px"
-      data-tip="Find its rarest word"
-      on.click={pick_rarest(index)}
+      data-tip="Find its rarest word, or drag its end with the arrow keys"
+      on.click={if session.world.grip is none { pick_rarest(index) } else { session.release() }}
+      on.keydown.left.prevent={session.nudge(index, vec2(-1, 0))}
+      on.keydown.right.prevent={session.nudge(index, vec2(1, 0))}
+      on.keydown.up.prevent={session.nudge(index, vec2(0, -1))}
+      on.keydown.down.prevent={session.nudge(index, vec2(0, 1))}
+      on.keydown.escape={session.hold(none)}
+      on.blur={session.hold(none)}
     >
       <b>{tag.name}</b>
       <span class="rate">"{tag.rate}/min"</span>
