@@ -399,6 +399,31 @@ test "the tags show the jam, and show it gone once the rare word has been swappe
   expect tab.is_visible("7 stuck")
 }
 
+test "a student's swaps, cuts and loops can be got back, whatever cleared them" {
+  set_time_limit(5m)
+  tab = open_page()
+  for (edit_label, expected) in [
+    ("CGU", "GGC means glycine"), ("Cut before it", "C"), ("Make a loop", "Open the loop"),
+  ] {
+    tab.click(css(".tag", showing: "A"))
+    tab.click(if edit_label == "CGU" { css(".synonym b", text: "CGU") } else { edit_label })
+    for key in ["r", "right", "end"] {
+      tab.press_in("One rare word", key)
+      tab.click("Undo")
+      tab.click(css(".tag", showing: "A"))
+      expect tab.is_visible(expected) and tab.has_text(css(".hint"), "A and B spell")
+      tab.press("escape")
+    }
+
+    tab.click("Start over")
+    wait(15s)
+  }
+
+  // There's nothing to get back from a lesson that's as it was given.
+  tab.click("Rivals")
+  expect tab.count(css(".toast")) == 0
+}
+
 test "the census counts each word's carriers, and the help explains them" {
   set_time_limit(3m)
   tab = open_page()
