@@ -402,6 +402,7 @@ test "the tags show the jam, and show it gone once the rare word has been swappe
 test "a student's swaps, cuts and loops can be got back, whatever cleared them" {
   set_time_limit(5m)
   tab = open_page()
+  tab.set_frame_rate(5)
   for (edit_label, expected) in [
     ("CGU", "GGC means glycine"), ("Cut before it", "C"), ("Make a loop", "Open the loop"),
   ] {

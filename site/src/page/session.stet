@@ -29,10 +29,21 @@ fn cell_for_window() -> Cell {
   Cell { is_upright: height > width }
 }
 
-pub fn start(chosen: Lesson) {
+pub fn start(chosen: Lesson) { show(chosen, World(chosen, cell_for_window())) }
+
+fn show(chosen: Lesson, take next: World) {
+  if @lesson.was_edited(@world.tracks) { offer_undo(@lesson, World { ..@world, grip: none }) }
   @lesson = chosen
   @picked = none
-  @world = World(chosen, cell_for_window())
+  @world = next
+}
+
+action offer_undo(left: Lesson, cleared: World) {
+  overlap if running
+
+  if await toasts.show_with_button("Your changes to \"{left.title}\" were cleared.", "Undo") {
+    show(left, cleared)
+  }
 }
 
 pub fn toggle_pause() { @is_paused = not @is_paused }
