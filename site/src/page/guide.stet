@@ -31,7 +31,9 @@ pub view Legend() {
       "Drag one to move it. Hold its arrow on a knob till a dotted line shows, and drop it to join them. Scroll or pinch to look closer."
     </dd>
     <dt>"Keyboard"</dt>
-    <dd>"On a strand's tag, Enter opens its card. The arrow keys drag its end, and Enter then drops it. On the cell itself, + and - zoom, the arrow keys look around, and 0 shows it all."</dd>
+    <dd>
+      "On a strand's tag, Enter opens its card. The arrow keys drag its end, and Enter then drops it. On the cell itself, + and - zoom, the arrow keys look around, and 0 shows it all."
+    </dd>
   </dl>
 }
 

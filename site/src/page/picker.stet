@@ -34,11 +34,7 @@ pub view Picker(spot: Spot) {
           <h2>"{@word.spelling()} means {@word.bead.name}"</h2>
           <p>"Word {spot.word + 1} of strand {session.world.tracks[spot.track].name}"</p>
         </hgroup>
-        <button
-          class="ghost icon small"
-          aria-label="Previous word"
-          on.click={step(-1)}
-        >
+        <button class="ghost icon small" aria-label="Previous word" on.click={step(-1)}>
           <Icon name={icons.chevron_left}/>
         </button>
         <button class="ghost icon small" aria-label="Next word" on.click={step(1)}>

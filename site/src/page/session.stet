@@ -107,7 +107,12 @@ pub fn hold(grip: Grip?) { @world.grip = grip }
 // The keyboard's drag, which takes a strand by its end. Each call moves the goal a little.
 pub fn nudge(track: Size, way: Vec2) {
   spot = Spot { track, word: @world.tracks[track].strand.words.size - 1 }
-  from = if @world.grip is some(held) and held.spot == spot { held.goal } else { @world.position(spot) }
+  from = if @world.grip is some(held) and held.spot == spot {
+    held.goal
+  } else {
+    @world.position(spot)
+  }
+
   hold(Grip { spot, goal: @world.cell.confine(from + way * nudge_length, 2) })
 }
 
