@@ -64,18 +64,45 @@ fn Swarm.answer(edit self, calls: [Call]) {
   claim every call in calls { @is_coming(call.reader) or not @has_free(call.word) }
 
   // Only free carriers are sent, each for its own word, and no call jumps the queue.
-  claim every id, before in old @swimmers {
-    identical(@swimmers[id], before)
-      or (before.errand is :roaming(_) and @is_sent_in_turn(id, calls))
+  claim every id, was in old @swimmers {
+    identical(@swimmers[id], was) or (was.errand is :roaming(_) and @is_sent_in_turn(id, calls))
   }
 
+  // A call takes one carrier at most, so an early call can't keep them from the later ones.
+  spec before = old @swimmers
+  spec are_distinct = every later in 0..calls.size {
+    every earlier in 0..later { calls[earlier].reader != calls[later].reader }
+  }
+
+  claim if are_distinct { @has_sent_one_each(before) }
+
   for done, call in calls {
+    invariant if are_distinct { @has_sent_one_each(before) }
+    invariant every id, swimmer in @swimmers {
+      if before[id].errand is :roaming(_) and swimmer.errand is :delivering(sent) {
+        any turn in 0..done { calls[turn].reader == sent.reader }
+      }
+    }
+
     invariant every earlier in calls[..done] {
       @is_coming(earlier.reader) or not @has_free(earlier.word)
     }
 
     nearest = @free_carriers(call.word).min_by(id => (@swimmers[id].at - call.dock).length())
     if nearest is some(id) { @swimmers[id].errand = :delivering(call) }
+  }
+}
+
+// Whether the carriers that were free before have all been sent to different readers, if at all.
+spec fn Swarm.has_sent_one_each(self, before: [Swimmer]) -> Bool {
+  @swimmers.size == before.size and every later in 0..before.size {
+    every earlier in 0..later {
+      not (before[earlier].errand is :roaming(_)
+        and before[later].errand is :roaming(_)
+        and @swimmers[earlier].errand is :delivering(one)
+        and @swimmers[later].errand is :delivering(other)
+        and one.reader == other.reader)
+    }
   }
 }
 
