@@ -92,9 +92,15 @@ test "readers are only squeezed a little when a strand is dragged to another, an
 fn meddle(edit world: World, edit rng: Rng) -> F32 {
   track = rng.below(world.tracks.size)
   word = rng.below(world.tracks[track].strand.words.size)
-  match rng.below(4) {
+  match rng.below(5) {
     0 => return drag_and_drop(edit world, track, rng.below(world.tracks.size), short: 0)
     1 => edits.join(edit world, track, track) catch edits.Refusal(_) {}
+    2 => {
+      world.grip = Grip { spot: Spot { track, word }, goal: world.cell.random_point(edit rng, 0) }
+      least = run_watching(edit world, 2 * ticks_a_second)
+      world.grip = none
+      return least
+    }
     else => edits.cut(edit world, Spot { track, word }) catch edits.Refusal(_) {}
   }
 
