@@ -15,6 +15,15 @@ test "tags stay apart and in the window, and each is plainly its own strand's" (
   seed: u64,
 ) {
   set_time_limit(5m)
+  _ = play_and_check(lesson, home, seed)
+}
+
+test "a tag with no room along its strand goes below the others, and keeps its line" {
+  expect play_and_check(:rush_hour, Cell {}, 3326) > 0
+}
+
+// Cuts and loops at random, and returns how often a tag had no room along its strand.
+fn play_and_check(lesson: Lesson, home: Cell, seed: u64) -> Int {
   (window, size) = if home.is_upright {
     (vec2(390, 800), vec2(62, 20))
   } else {
@@ -22,7 +31,7 @@ test "tags stay apart and in the window, and each is plainly its own strand's" (
   }
 
   fitted = Lens.fit(window, home)
-  var world = World(lesson, home), rng = random.new(seed), places = List<Place>()
+  var world = World(lesson, home), rng = random.new(seed), places = List<Place>(), stacked = 0
   for _ in 0..12 {
     track = rng.below(world.tracks.size)
     word = rng.below(world.tracks[track].strand.words.size)
@@ -35,7 +44,8 @@ test "tags stay apart and in the window, and each is plainly its own strand's" (
     seconds = rng.below(3)
     for _ in 0..seconds * 60 { step_ropes(edit world) }
     ropes = world.tracks.map(lane => lane.rope)
-    places = Layout { ropes, home, lens: fitted, size }.arrange(places.map(last => last.choice))
+    layout = Layout { ropes, home, lens: fitted, size }
+    places = layout.arrange(places.map(last => last.choice))
     for own, place in places {
       center = place.center()
       expect places[..own].all(
@@ -49,10 +59,19 @@ test "tags stay apart and in the window, and each is plainly its own strand's" (
         none => ropes[own].is_linked and (at - ropes[own].center()).length() < 0.01
       }
 
-      // Pieces that are still end to end may have only their lines to tell their tags apart.
+      // Pieces that are still end to end may have only their lines to tell their tags apart. So may
+      // one whose every place is taken.
+      choices = List.filled_by(2 * ropes[own].knots.size, choice => layout.place(own, choice))
+      if choices.all(choice => not choice.is_clear_of(places[..own])) {
+        stacked += 1
+        continue
+      }
+
       expect seconds == 0 or ropes.all(other => distance(other, at) >= distance(ropes[own], at))
     }
   }
+
+  stacked
 }
 
 test "eight crowded tags seldom change places in a minute" {
