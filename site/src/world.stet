@@ -33,7 +33,7 @@ pub data World {
 }
 
 // Every edit and every step keeps this true. The limits are written out as README.md gives them,
-// so that a slip in one of edits.stet's constants shows.
+// so that a slip in one of the code's constants shows.
 pub spec fn World.fits_the_cell(self) -> Bool {
   1 <= @tracks.size <= 8 and every track in @tracks {
     (if track.strand.is_loop { 12 } else { 3 }) <= track.strand.words.size <= 48
