@@ -9,6 +9,7 @@ import ./motion/ribosome { Ribosome }
 import ./motion/rope { clearance }
 import ./motion/swarm { Swarm }
 import ./rules/code { Bead, Word }
+import ./rules/stock { Stock }
 import ./rules/strand { Reader }
 import ./track { Track, shortest_loop }
 import ./traffic
@@ -51,12 +52,14 @@ pub fn World.new(lesson: Lesson, home: Cell = Cell {}) -> World {
     for reader in track.strand.readers { ribosomes[reader.id].job = :reading(0) }
   }
 
-  var world = World { cell: home, tracks, ribosomes, swarm: Swarm(home, edit rng), rng }
+  var world = World { cell: home, tracks, ribosomes, swarm: Swarm(stock.usual, home, edit rng), rng }
   world.run(10)
   world
 }
 
 // ## Finding things
+
+pub fn World.stock(self) -> read Stock { @swarm.fleet.stock }
 
 pub fn World.word_at(self, spot: Spot) -> Word { @tracks[spot.track].strand.words[spot.word] }
 

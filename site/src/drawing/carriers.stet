@@ -1,7 +1,7 @@
 // A carrier is a clover leaf. It wears its word's shape at its foot, and holds its bead on top.
 import shading { Quad, Rgb, Rgba, Vec2, mix, vec2, white }
 import ../motion/swarm { Swarm }
-import ../rules/code { Supply }
+import ../rules/stock { Supply }
 import ./ink { Figure, distance_to_line, over, solid }
 import ./words
 
@@ -27,7 +27,7 @@ pub fn clovers(swarm: Swarm) -> List<Clover> {
       at: swimmer.at,
       up: swimmer.up,
       color,
-      supply: carrier.kind.supply,
+      supply: swarm.fleet.stock.supply(carrier.kind),
       load,
       forward: swimmer.forward,
     }

@@ -8,7 +8,8 @@ test "each word's carriers are all drawn, with its color and its shape, however 
   expect drawn.size == 6 * (36 + 3 + 1) and drawn.any(clover => clover.load == 0)
   for word in Word.all {
     color = ink.bead_color(word.bead)
-    expect drawn.count(clover => clover.color == color and clover.supply == word.supply)
-      == word.supply.carriers
+    expect drawn.count(
+      clover => clover.color == color and clover.supply == stock.usual.supply(word)
+    ) == stock.usual.carriers(word)
   }
 }

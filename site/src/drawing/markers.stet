@@ -66,8 +66,9 @@ pub fn tethers(world: World) -> List<Thread> {
   var found = List<Thread>()
   for spot in bottlenecks(world) {
     word = world.word_at(spot)
+    if world.stock().supply(word) == :plentiful { continue }
     for id, swimmer in world.swarm.swimmers {
-      if word.supply == :plentiful or world.swarm.fleet.carriers[id].kind != word { continue }
+      if world.swarm.fleet.carriers[id].kind != word { continue }
       color = ink.bead_color(word.bead).with_alpha(0.7)
       found.push(Thread {
         from: world.position(spot),

@@ -28,7 +28,7 @@ pub fn draw(canvas: HTMLCanvasElement, world: World, focus: Focus, camera: Camer
     draw_all(edit pass, pearls(world), blur)
     draw_all(edit pass, readers.shells(world.ribosomes), blur)
     draw_all(edit pass, world.tracks.flat_map(track => threads.backbone(track.rope)), blur)
-    draw_all(edit pass, world.tracks.flat_map(words.tiles), blur)
+    draw_all(edit pass, world.tracks.flat_map(track => words.tiles(track, world.stock())), blur)
     draw_all(edit pass, stations.wheels(world.swarm.stations, time), blur)
     draw_all(edit pass, clovers.filter(clover => clover.forward >= 0.5), blur)
     draw_all(edit pass, markers.halos(world, focus), blur)

@@ -1,13 +1,13 @@
 // A word is a tile in the color of its bead. Its shape says how many carriers it has.
 import shading { Quad, Rgb, Rgba, Vec2, cos, vec2, white }
-import ../rules/code { Supply, Word }
+import ../rules/stock { Stock, Supply }
 import ../track { Track }
 import ./ink { Figure, outlined, over, solid }
 import ./letters
 
 pub data Tile { at: Vec2, up: Vec2, color: Rgb, supply: Supply, letters: (u32, u32, u32) }
 
-pub fn tiles(track: Track) -> List<Tile> {
+pub fn tiles(track: Track, given: Stock) -> List<Tile> {
   List.filled_by(track.strand.words.size, k => {
     word = track.strand.words[k]
     spelling = word.spelling()
@@ -15,7 +15,7 @@ pub fn tiles(track: Track) -> List<Tile> {
       at: track.rope.knots[k],
       up: track.rope.up(F32(k)),
       color: ink.bead_color(word.bead),
-      supply: word.supply,
+      supply: given.supply(word),
       letters: (spelling[0], spelling[1], spelling[2]),
     }
   })

@@ -5,6 +5,7 @@ import random { Rng }
 import shading { Vec2, direction, mix, vec2 }
 import ../rules/code { Bead, Word }
 import ../rules/fleet { Fleet }
+import ../rules/stock { Stock }
 import ./cell { Cell, tick, turn_toward }
 import ./station { Station }
 
@@ -28,8 +29,8 @@ pub data Swimmer {
 // There's a swimmer for each of the fleet's carriers, and a station for each bead, in their order.
 pub data Swarm { fleet: Fleet, swimmers: List<Swimmer>, stations: List<Station> }
 
-pub fn Swarm.new(home: Cell, edit rng: Rng) -> Swarm {
-  carriers = Fleet()
+pub fn Swarm.new(given: Stock, home: Cell, edit rng: Rng) -> Swarm {
+  carriers = Fleet(given)
   swimmers = carriers.carriers.map(_ => {
     at = home.random_point(edit rng, 1.5)
     Swimmer { at, errand: :roaming(at) }
@@ -175,7 +176,7 @@ pub fn Swarm.step(edit self, home: Cell, edit rng: Rng) {
     }
 
     is_in_front = swimmer.errand is :delivering(_)
-      or (kind.supply != :plentiful and swimmer.errand is not :roaming(_))
+      or (@fleet.stock.supply(kind) != :plentiful and swimmer.errand is not :roaming(_))
     swimmer.forward = if is_in_front {
       mix(swimmer.forward, 1, 7 * tick)
     } else {

@@ -14,7 +14,7 @@ fn sent(swarm: Swarm) -> List<(Size, Size)> {
 
 test "the nearest carrier answers a call, and no second one is sent" {
   var rng = random.new(1)
-  var swarm = Swarm(Cell {}, edit rng)
+  var swarm = Swarm(stock.usual, Cell {}, edit rng)
   swarm.swimmers[9].at = vec2(5, 2.2)
   for _ in 0..60 {
     swarm.dispatch([call_for(:cug, 4)])
@@ -27,7 +27,7 @@ test "the nearest carrier answers a call, and no second one is sent" {
 
 test "a lone carrier goes to the first caller, and to the next if that call is withdrawn" {
   var rng = random.new(1)
-  var swarm = Swarm(Cell {}, edit rng)
+  var swarm = Swarm(stock.usual, Cell {}, edit rng)
   lone = swarm.free_carriers(:agg)[0]
   swarm.dispatch([call_for(:agg, 4), call_for(:agg, 2)])
   expect sent(swarm) == [(lone, 4)]
@@ -42,7 +42,7 @@ test "carriers stay with the readers that still want them, and the rest go to th
   rounds: [([Wish; 6], u64); 4],
 ) {
   var rng = random.new(1)
-  var swarm = Swarm(Cell {}, edit rng), served = List<Call>()
+  var swarm = Swarm(stock.usual, Cell {}, edit rng), served = List<Call>()
   for (wishes, seed) in rounds {
     var calls = List<Call>(), shuffler = random.new(seed)
     for reader, wish in wishes {
@@ -55,7 +55,7 @@ test "carriers stay with the readers that still want them, and the rest go to th
     served.retain(call => calls.has(call))
     for call in calls {
       taken = served.count(other => other.word == call.word)
-      if not served.has(call) and taken < call.word.supply.carriers { served.push(call) }
+      if not served.has(call) and taken < stock.usual.carriers(call.word) { served.push(call) }
     }
 
     swarm.dispatch(calls)
@@ -69,7 +69,7 @@ test "carriers stay with the readers that still want them, and the rest go to th
 test "an emptied carrier is reloaded, but only at its own station" {
   word = Word.all[each(0..Word.all.size)]
   var rng = random.new(1)
-  var swarm = Swarm(Cell {}, edit rng)
+  var swarm = Swarm(stock.usual, Cell {}, edit rng)
   id = swarm.free_carriers(word)[0]
   _ = swarm.fleet.unload(id)
   swarm.swimmers[id].errand = :returning

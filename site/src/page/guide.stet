@@ -6,13 +6,15 @@ import ./picker { WordTile }
 import ./session
 
 pub view Legend() {
+  live given = session.world.stock()
+
   <dl>
     <dt>"Words" <small>"codons"</small></dt>
     <dd>
-      "Words of one color are synonyms, and mean the same bead. A word's shape says how many carriers it has."
+      "Words of one color are synonyms, and mean the same bead. A word's shape says how many carriers it has: a star has 1, a hexagon 2 to 9, and a square 10 or more. In this lesson, for instance:"
       <div class="row">
         for word in Word.agg.synonyms() {
-          <span><WordTile word={word}/>" {word.supply.carriers}"</span>
+          <span><WordTile word={word} supply={@given.supply(word)}/>" {@given.carriers(word)}"</span>
         }
       </div>
     </dd>

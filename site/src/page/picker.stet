@@ -3,6 +3,7 @@ import icons { Icon }
 import widgets/floating
 import ../drawing/ink
 import ../rules/code { Word }
+import ../rules/stock { Supply }
 import ../world { Spot }
 import ./session
 import ./viewport
@@ -76,18 +77,18 @@ view Synonym(word: Word, ...button) {
   live free = session.world.swarm.free_carriers(word).size
 
   <button class="synonym" ...>
-    <WordTile word={word}/>
-    <span>{word.supply.carriers.with_noun("carrier", "carriers")}</span>
+    <WordTile word={word} supply={session.world.stock().supply(word)}/>
+    <span>{session.world.stock().carriers(word).with_noun("carrier", "carriers")}</span>
     <small class="muted">"{@free} free"</small>
   </button>
 }
 
 // A word as it looks on a strand.
-pub view WordTile(word: Word) {
+pub view WordTile(word: Word, supply: Supply) {
   hex = ink.bead_hex(word.bead)
 
   <b
-    class="word word-{word.supply.name}"
+    class="word word-{supply.name}"
     style.background-color="rgb({hex >> 16} {(hex >> 8) & 255} {hex & 255})"
   >
     {word.spelling()}

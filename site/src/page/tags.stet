@@ -45,7 +45,8 @@ fn measure(specimen: HTMLElement) {
 // Opens the card on the word that has the fewest carriers, which gives the keyboard a way in.
 fn pick_rarest(track: Size) {
   words = session.world.tracks[track].strand.words
-  word = List.filled_by(words.size, k => k).min_by(k => words[k].supply.carriers) else return
+  given = session.world.stock()
+  word = List.filled_by(words.size, k => k).min_by(k => given.carriers(words[k])) else return
   session.pick(Spot { track, word })
 }
 

@@ -9,40 +9,26 @@ pub table Bead | is_oily: Bool {
   serine       | false
 }
 
-// How many carriers the cell has for a word.
-pub table Supply | carriers: Size {
-  plentiful      | 36
-  scarce         | 3
-  rare           | 1
-}
-
-// The meanings are the real ones. The supplies are exaggerated, so that a jam is easy to see.
-pub table Word | bead: Bead  | supply: Supply {
-  cug          | :leucine    | :plentiful
-  cuc          | :leucine    | :scarce
-  cua          | :leucine    | :rare
-  auc          | :isoleucine | :plentiful
-  auu          | :isoleucine | :scarce
-  aua          | :isoleucine | :rare
-  ggc          | :glycine    | :plentiful
-  ggg          | :glycine    | :scarce
-  gga          | :glycine    | :rare
-  cgu          | :arginine   | :plentiful
-  cgg          | :arginine   | :scarce
-  agg          | :arginine   | :rare
-  ccg          | :proline    | :plentiful
-  cca          | :proline    | :scarce
-  ccc          | :proline    | :rare
-  agc          | :serine     | :plentiful
-  ucc          | :serine     | :scarce
-  uca          | :serine     | :rare
-}
-
-// Every word has a carrier, and any word can be swapped for a plentiful one.
-claim every word: Word { word.supply.carriers >= 1 }
-
-claim every word: Word {
-  any other: Word { other.bead == word.bead and other.supply == :plentiful }
+// The meanings are the real ones.
+pub table Word | bead: Bead {
+  cug          | :leucine
+  cuc          | :leucine
+  cua          | :leucine
+  auc          | :isoleucine
+  auu          | :isoleucine
+  aua          | :isoleucine
+  ggc          | :glycine
+  ggg          | :glycine
+  gga          | :glycine
+  cgu          | :arginine
+  cgg          | :arginine
+  agg          | :arginine
+  ccg          | :proline
+  cca          | :proline
+  ccc          | :proline
+  agc          | :serine
+  ucc          | :serine
+  uca          | :serine
 }
 
 pub fn Word.spelling(self) -> Text { @name.upper_ascii() }

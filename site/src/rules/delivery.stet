@@ -26,6 +26,7 @@ pub fn deliver(edit fleet: Fleet, carrier: Size, edit strand: Strand, place: Siz
   // One bead moves one reader on by one word, and nothing else changes.
   claim strand.words == old strand.words and strand.is_loop == old strand.is_loop
   claim only_cargo_changed(old fleet.carriers, fleet.carriers, carrier)
+  claim fleet.stock == old fleet.stock
   claim if result is :stepped { has_stepped(old strand.readers, strand.readers, place) }
   claim if result is :finished(_) {
     old strand.readers[place].at == strand.words.size - 1

@@ -1,31 +1,34 @@
 // The cell's carriers (transfer RNAs). They're used again and again, and never made or lost.
 import ./code { Bead, Word }
+import ./stock { Stock }
 
 // A carrier's kind is the one word that it can read, and it only ever holds that word's bead.
 pub type Carrier { pub readonly kind: Word, pub readonly cargo: Bead? }
   claim @cargo is none or @cargo == @kind.bead
 
-// The number of carriers of each kind never changes.
-pub type Fleet { pub readonly carriers: List<Carrier> }
+// Each word has just the carriers that its lesson gave it.
+pub type Fleet { pub readonly stock: Stock, pub readonly carriers: List<Carrier> }
   claim every word: Word {
-    @carriers.count(carrier => carrier.kind == word) == word.supply.carriers
+    @carriers.count(carrier => carrier.kind == word) == @stock.carriers(word)
   }
 
 // Every carrier starts out loaded.
-pub fn Fleet.new() -> Fleet {
+pub fn Fleet.new(given: Stock) -> Fleet {
+  claim result.stock == given
+
   var carriers = List<Carrier>()
   for kind in Word.all {
-    carriers.append(List.filled(kind.supply.carriers, Carrier { kind, cargo: kind.bead }))
+    carriers.append(List.filled(given.carriers(kind), Carrier { kind, cargo: kind.bead }))
   }
 
-  Fleet { carriers }
+  Fleet { stock: given, carriers }
 }
 
 // Takes the bead off a carrier, if it has one.
 pub fn Fleet.unload(edit self, id: Size) -> Bead? {
   require id < @carriers.size
   claim result == old @carriers[id].cargo and @carriers[id].cargo is none
-  claim only_cargo_changed(old @carriers, @carriers, id)
+  claim only_cargo_changed(old @carriers, @carriers, id) and @stock == old @stock
 
   @carriers[id].cargo.take()
 }
@@ -33,7 +36,7 @@ pub fn Fleet.unload(edit self, id: Size) -> Bead? {
 pub fn Fleet.reload(edit self, id: Size) {
   require id < @carriers.size
   claim @carriers[id].cargo == @carriers[id].kind.bead
-  claim only_cargo_changed(old @carriers, @carriers, id)
+  claim only_cargo_changed(old @carriers, @carriers, id) and @stock == old @stock
 
   @carriers[id].cargo = @carriers[id].kind.bead
 }
