@@ -1,12 +1,8 @@
 // What a student can do to the strands. Each edit changes a strand and its rope together.
 import ./rules/code { Word }
 import ./rules/strand { Strand }
-import ./track { Track, shortest_loop }
+import ./track { Track, longest_strand, most_strands, shortest_loop }
 import ./world { Grip, Spot, World }
-
-// These limits come from the room that there is in the cell, and not from the rules.
-const most_strands = 8
-const longest_strand = 48
 
 // A held end can be joined to a start that's this near to the pointer, and this near to the end.
 const joining_reach: F32 = 3

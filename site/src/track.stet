@@ -3,6 +3,10 @@ import ./motion/rope { Rope, clearance }
 import ./rules/strand { Strand, footprint }
 import ./tally { Tally }
 
+// These limits come from the room that there is in the cell, and not from the rules.
+pub const most_strands = 8
+pub const longest_strand = 48
+
 // A strand with fewer words can't bend far enough.
 pub const shortest_loop = 12
 
