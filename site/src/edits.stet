@@ -127,7 +127,7 @@ spec fn carry_on(whole: Strand, start: Int, piece: Strand) -> Bool {
 }
 
 fn unused_name(tracks: [Track]) -> Text? {
-  names = List.filled_by(most_strands, k => "{Char(u8('A') + u8(k))}")
+  names = List.filled_by(most_strands, k => track.name_for(k))
   names.first_where(name => tracks.all(other => other.name != name))
 }
 

@@ -40,7 +40,7 @@ fn winds_round(ring: Rope, at: Vec2) -> Bool {
 }
 
 // Each strand's name and length, which is in parentheses if it's a closed loop.
-fn describe(world: World) -> Text {
+pub fn describe(world: World) -> Text {
   described = List.filled_by(world.tracks.size, index => {
     (name, length) = (world.tracks[index].name, world.tracks[index].strand.words.size)
     if is_closed(world, index) { "{name}({length})" } else { "{name}{length}" }
@@ -122,7 +122,7 @@ test "readers are only squeezed a little, and none is lost, while loops make roo
 
 // ## Every session
 
-fn all_closed(world: World) -> Bool {
+pub fn all_closed(world: World) -> Bool {
   for index, lane in world.tracks {
     if lane.strand.is_loop and not is_closed(world, index) { return false }
   }
@@ -131,7 +131,7 @@ fn all_closed(world: World) -> Bool {
 }
 
 // The radius that's left for two readers in a queue, at the rope's worst bend.
-fn tightest_seat(rope: Rope) -> F32 {
+pub fn tightest_seat(rope: Rope) -> F32 {
   seats = List.filled_by(rope.knots.size, k => rope.knots[k] + rope.up(F32(k)) * middle_height)
   List.filled_by(seats.size - 3, k => (seats[k + 3] - seats[k]).length() / 2).min() else full_radius
 }

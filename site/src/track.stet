@@ -13,6 +13,9 @@ pub const shortest_loop = 12
 // The rope has a knot for each of the strand's words.
 pub data Track { name: Text, strand: Strand, rope: Rope, tally: Tally = Tally() }
 
+// Strands are called A, B and so on.
+pub fn name_for(index: Size) -> Text { "{Char(u8('A') + u8(index))}" }
+
 // Returns the piece that starts at this word.
 pub fn Track.cut(edit self, at: Size, name: Str) -> Track {
   Track { name, strand: @strand.cut(at), rope: @rope.cut(at) }

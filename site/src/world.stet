@@ -8,6 +8,7 @@ import ./motion/curl { Curl }
 import ./motion/ribosome { Ribosome }
 import ./motion/rope { clearance }
 import ./motion/swarm { Swarm }
+import ./plan { Plan }
 import ./rules/code { Bead, Word }
 import ./rules/stock { Stock }
 import ./rules/strand { Reader }
@@ -43,16 +44,23 @@ pub spec fn World.fits_the_cell(self) -> Bool {
   }
 }
 
-// A new world has already run for a few seconds, so that everything in it is under way.
 pub fn World.new(lesson: Lesson, home: Cell = Cell {}) -> World {
+  World.begun(lesson.tracks(home), lesson.readers, stock.usual, home)
+}
+
+pub fn World.planned(written: Plan, home: Cell = Cell {}) -> World {
+  World.begun(written.tracks(home), written.readers, written.stock, home)
+}
+
+// A new world has already run for a few seconds, so that everything in it is under way.
+fn World.begun(take tracks: List<Track>, readers: Size, given: Stock, home: Cell) -> World {
   var rng = random.new(1)
-  tracks = lesson.tracks(home)
-  var ribosomes = List.filled_by(lesson.readers, _ => Ribosome(home.random_point(edit rng, 3)))
+  var ribosomes = List.filled_by(readers, _ => Ribosome(home.random_point(edit rng, 3)))
   for track in tracks {
     for reader in track.strand.readers { ribosomes[reader.id].job = :reading(0) }
   }
 
-  var world = World { cell: home, tracks, ribosomes, swarm: Swarm(stock.usual, home, edit rng), rng }
+  var world = World { cell: home, tracks, ribosomes, swarm: Swarm(given, home, edit rng), rng }
   world.run(10)
   world
 }

@@ -31,7 +31,7 @@ pub fn step_ropes(edit world: World) {
   world.move_ropes()
 }
 
-fn step_and_check(edit world: World) {
+pub fn step_and_check(edit world: World) {
   world.step()
   expect_agreement(world)
   for finished in world.curls {

@@ -7,10 +7,10 @@ import ./cell { Cell, step_toward, tick }
 pub const clearance: F32 = 4.4
 
 // And they keep this far from the membrane, where the carriers reload.
-const margin: F32 = 4
+pub const margin: F32 = 4
 
 // The radius of the sharpest turn that an open rope makes.
-const tightest_bend: F32 = 4.5
+pub const tightest_bend: F32 = 4.5
 
 // Ropes glide out of a ring's way at this speed.
 const yielding_speed: F32 = 3

@@ -14,7 +14,9 @@ pub view Legend() {
       "Words of one color are synonyms, and mean the same bead. A word's shape says how many carriers it has: a star has 1, a hexagon 2 to 9, and a square 10 or more. In this lesson, for instance:"
       <div class="row">
         for word in Word.agg.synonyms() {
-          <span><WordTile word={word} supply={@given.supply(word)}/>" {@given.carriers(word)}"</span>
+          <span>
+            <WordTile word={word} supply={@given.supply(word)}/>" {@given.carriers(word)}"
+          </span>
         }
       </div>
     </dd>
