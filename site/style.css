@@ -10,6 +10,7 @@ canvas.dragging { cursor: grabbing; }
 .toasts { --toasts-inset: auto 1rem 4rem auto; }
 dialog::backdrop { background: #060a1855; }
 dialog td { height: auto; padding-block: 0.35rem; }
+dialog.form-dialog { display: flex; flex-direction: column; width: 40rem; }
 .no-gpu { position: fixed; top: 50%; left: 50%; translate: -50% -50%; }
 
 /* The bars lie over the canvas. page/lens.stet leaves room for them. */
@@ -26,9 +27,9 @@ dialog td { height: auto; padding-block: 0.35rem; }
 .top-bar { top: 0; flex-wrap: wrap; background: linear-gradient(#060a18f0 70%, transparent); }
 .bottom-bar { bottom: 0; background: linear-gradient(transparent, #060a18f0 40%); }
 .bottom-bar .row { --gap: 0.15rem; flex-wrap: nowrap; }
-.top-bar h1 { margin: 0; font-size: 1.25rem; }
-.top-bar [role="tablist"] { margin: 0; }
-.hint { flex-basis: 100%; margin: 0; padding: 0; color: #b5c6e2; }
+.top-bar h1 { margin: 0 auto 0 0; font-size: 1.25rem; }
+.top-bar [role="tablist"] { max-width: 100%; margin: 0; }
+.hint { flex-basis: 100%; margin: 0; padding: 0; color: #b5c6e2; overflow-wrap: anywhere; }
 
 @media (max-width: 700px), (max-height: 480px) {
   .top-bar, .bottom-bar { gap: 0.15rem 0.25rem; padding: 0.35rem 0.6rem; }

@@ -15,7 +15,7 @@ with test_tabs
 const fitted: Lens = Lens.fit(vec2(800, 560), Cell {})
 
 // The page starts paused for someone who has asked for less motion.
-fn open_page() -> BrowserTab {
+pub fn open_page() -> BrowserTab {
   tab = open_blank_tab()
   tab.add_gpu()
   tab.set_reduced_motion(true)
@@ -27,7 +27,7 @@ fn open_page() -> BrowserTab {
 }
 
 // Drawing is slow without a real GPU, so it's only turned on for the frames that a test looks at.
-fn look(tab: BrowserTab) {
+pub fn look(tab: BrowserTab) {
   tab.set_gpu_drawing(true)
   wait(35ms)
   tab.set_gpu_drawing(false)
@@ -38,7 +38,7 @@ fn point_at(tab: BrowserTab, at: Vec2) {
   tab.point_at(css("canvas"), pixel.x, pixel.y)
 }
 
-fn tap(tab: BrowserTab, at: Vec2) {
+pub fn tap(tab: BrowserTab, at: Vec2) {
   point_at(tab, at)
   tab.pointer_down()
   tab.pointer_up()
@@ -64,7 +64,9 @@ fn difference(seen: TestColor, hex: Int) -> Int {
 }
 
 // Whether the picture has about this color at a place in the cell.
-fn shows(tab: BrowserTab, at: Vec2, hex: Int) -> Bool { difference(color_at(tab, at), hex) <= 40 }
+pub fn shows(tab: BrowserTab, at: Vec2, hex: Int) -> Bool {
+  difference(color_at(tab, at), hex) <= 40
+}
 
 test "each word is drawn at its knot, in the color of its bead" {
   set_time_limit(3m)
@@ -534,7 +536,7 @@ test "on a phone the cell stands on its end, and the controls fit" {
   }
 }
 
-fn expect_tags_apart(tab: BrowserTab, count: Size) {
+pub fn expect_tags_apart(tab: BrowserTab, count: Size) {
   boxes = tab.bounding_boxes(css(".tag"))
   expect boxes.size == count
   for later, box in boxes {

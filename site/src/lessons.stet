@@ -81,12 +81,6 @@ pub fn Lesson.tracks(self, home: Cell) -> List<Track> {
   })
 }
 
-// Whether these tracks have been swapped, cut or joined since the lesson laid them out.
-pub fn Lesson.was_edited(self, tracks: [Track]) -> Bool {
-  tracks.any(track => track.strand.is_loop)
-    or tracks.map(track => track.strand.words) != @tracks(Cell {}).map(track => track.strand.words)
-}
-
 // Each reader is fed as far as its place, so that the first picture already has traffic in it.
 fn Lane.strand(self, first_id: Size) -> Strand {
   var busy = Strand(code.parse(@message) else panic("a lesson's message is misspelled"))

@@ -1,16 +1,19 @@
 // The bars above and below the cell, and the keys that do the same things.
+import browser
 import icons { Drawing, Icon }
 import widgets/dialog
 import widgets/shortcuts { Command }
 import widgets/tabs
 import ../lessons { Lesson }
+import ../setup { Setup }
 import ./guide
 import ./hand { Tool }
+import ./lesson_form { LessonForm }
 import ./session
 import ./tags
 import ./viewport
 
-pub type Guide = help | census
+pub type Guide = help | census | lesson_form
 pub type Order = use(Tool) | pause | speed | start_over | show(Guide)
 
 pub const commands: List<Command<Order>> = [
@@ -37,30 +40,44 @@ pub fn obey(order: Order) {
 }
 
 // A lesson's hint assumes the whole cell in view, and that a tap offers synonyms.
-fn start(lesson: Lesson) {
+fn start(lesson: Setup) {
   session.start(lesson)
   hand.choose(:swapping)
   viewport.show_all()
 }
 
 pub view TopBar() {
-  <header class="top-bar">
+  live fifth: List<Setup> = if session.own_lesson is some(own) { [:written(own)] } else { [] }
+
+  // A phone has no room for five tabs, so their row scrolls.
+  task reveal_tab {
+    restart on session.lesson
+
+    Window.scroll_into_view("shown-lesson")
+  }
+
+  <header class="top-bar" on.mount={viewport.make_room_for(element, is_top: true)}>
     <h1>"Traffic on the Message"</h1>
+    <button class="small" on.click={obey(:show(:lesson_form))}>"Make a lesson"</button>
     <tabs.Tabs
       id="lessons"
       aria-label="Lessons"
-      items={Lesson.all}
+      items={Lesson.all.map(lesson => Setup.built_in(lesson)) + @fifth}
       selected={session.lesson}
       on.select={start(value)}
     >
-      view label(lesson) { {lesson.title} }
+      view label(lesson) {
+        <span id={if lesson == session.lesson { "shown-lesson" }}>
+          {lesson.title()}
+        </span>
+      }
     </tabs.Tabs>
-    <tabs.Panel id="lessons" class="hint">{lessons.hint(session.lesson)}</tabs.Panel>
+    <tabs.Panel id="lessons" class="hint">{session.lesson.hint()}</tabs.Panel>
   </header>
 }
 
 pub view BottomBar() {
-  <footer class="bottom-bar">
+  <footer class="bottom-bar" on.mount={viewport.make_room_for(element, is_top: false)}>
     <div class="segmented" role="group" aria-label="Tools">
       <OrderButton
         order={:use(:swapping)}
@@ -121,6 +138,20 @@ pub view Dialogs() {
       <DialogHeading title="Carriers"/>
       <guide.Census/>
     </dialog.Sheet>
+    // A stray tap outside mustn't throw away what has been typed, so this one needs an answer.
+    some(:lesson_form) => <dialog.AlertDialog
+      class="form-dialog"
+      aria-label="Make a lesson"
+      on.close={@showing = none}
+    >
+      <LessonForm
+        on.start={
+          start(:written(value))
+          @showing = none
+        }
+        on.cancel={@showing = none}
+      />
+    </dialog.AlertDialog>
     none => return
   }
 }

@@ -1,8 +1,9 @@
 // How the cell is fitted into the window.
 import shading { Camera2d, Vec2, vec2 }
 import ../motion/cell { Cell }
+import ../motion/rope
 
-// The bars above and below the cell take this many pixels.
+// The bars above and below the cell usually take this many pixels.
 const top_bar: F32 = 92
 const bottom_bar: F32 = 56
 
@@ -16,6 +17,18 @@ pub fn Lens.fit(window: Vec2, home: Cell) -> Lens {
     origin: (window + vec2(0, top_bar - bottom_bar)) / 2.0,
     scale: min(room.x, room.y),
   }
+}
+
+// The heights that the bars really have, in pixels.
+pub data Bars { top: F32 = 0, bottom: F32 = 0 }
+
+// Shifts and shrinks the picture, if that's needed to keep every word out from under the bars.
+pub fn Lens.clear_of(self, bars: Bars, home: Cell) -> Lens {
+  reach = home.half_size().y - rope.margin + 0.5
+  between = max(@window.y - bars.top - bars.bottom, @window.y / 4)
+  scale = min(@scale, between / (2 * reach))
+  y = min(max(@origin.y, bars.top + reach * scale), bars.top + between - reach * scale)
+  Lens { window: @window, origin: vec2(@origin.x, y), scale }
 }
 
 // Enlarges the picture about the window's top left corner, and then shifts it by some pixels.

@@ -9,6 +9,7 @@ p { margin: 0; font-size: 0.8rem; }
 .synonym small { margin-inline-start: auto; font-variant-numeric: tabular-nums; }
 
 .word { display: inline-grid; place-items: center; width: 2.6rem; height: 2.6rem; color: #081225; font-size: 0.7rem; }
+.word-unknown { clip-path: circle(42%); }
 .word-plentiful { clip-path: inset(14% 8% round 0.4rem); }
 .word-scarce { clip-path: polygon(50% 0, 92% 32%, 92% 68%, 50% 100%, 8% 68%, 8% 32%); }
 .word-rare {

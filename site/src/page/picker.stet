@@ -83,12 +83,12 @@ view Synonym(word: Word, ...button) {
   </button>
 }
 
-// A word as it looks on a strand.
-pub view WordTile(word: Word, supply: Supply) {
+// A word as it looks on a strand. With no supply, it's a plain disc.
+pub view WordTile(word: Word, supply: Supply?) {
   hex = ink.bead_hex(word.bead)
 
   <b
-    class="word word-{supply.name}"
+    class="word word-{supply?.name else "unknown"}"
     style.background-color="rgb({hex >> 16} {(hex >> 8) & 255} {hex & 255})"
   >
     {word.spelling()}

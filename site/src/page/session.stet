@@ -2,18 +2,22 @@
 import shading { Vec2 }
 import widgets/toasts
 import ../edits
-import ../lessons { Lesson }
 import ../motion/cell { Cell, tick }
+import ../plan { Plan }
 import ../rules/code { Word }
+import ../setup { Setup }
 import ../world { Grip, Spot, World }
 
 const fast_speed = 4
 const nudge_length: F32 = 1.5
 
-pub var lesson = Lesson.rare_word
+pub var lesson = Setup.built_in(:rare_word)
 pub var world = World(:rare_word, cell_for_window())
 pub var is_paused = Window.matches_media("(prefers-reduced-motion: reduce)")
 pub var is_fast = false
+
+// The lesson on the fifth tab, which stays there while another is showing.
+pub var own_lesson: Plan? = none
 
 // The word whose synonyms are on offer.
 pub var picked: Spot? = none
@@ -29,19 +33,20 @@ fn cell_for_window() -> Cell {
   Cell { is_upright: height > width }
 }
 
-pub fn start(chosen: Lesson) { show(chosen, World(chosen, cell_for_window())) }
+pub fn start(chosen: Setup) { show(chosen, chosen.begin(cell_for_window())) }
 
-fn show(chosen: Lesson, take next: World) {
+fn show(chosen: Setup, take next: World) {
   if @lesson.was_edited(@world.tracks) { offer_undo(@lesson, World { ..@world, grip: none }) }
   @lesson = chosen
+  if chosen is :written(own) { @own_lesson = own }
   @picked = none
   @world = next
 }
 
-action offer_undo(left: Lesson, cleared: World) {
+action offer_undo(left: Setup, cleared: World) {
   overlap if running
 
-  if await toasts.show_with_button("Your changes to \"{left.title}\" were cleared.", "Undo") {
+  if await toasts.show_with_button("Your changes to \"{left.title()}\" were cleared.", "Undo") {
     show(left, cleared)
   }
 }

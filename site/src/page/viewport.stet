@@ -1,14 +1,17 @@
 // The part of the cell that the window shows.
+import browser
 import shading { Vec2, vec2 }
 import extra/gestures
-import ./lens { Lens }
+import ./lens { Bars, Lens }
 import ./session
 
 var window = window_size()
+var bars = Bars {}
 var zoom = gestures.Placement {}
 
-pub live current =
-  Lens.fit(@window, session.world.cell).zoomed(F32(@zoom.scale), vec2(F32(@zoom.x), F32(@zoom.y)))
+pub live current = Lens.fit(@window, session.world.cell)
+  .clear_of(@bars, session.world.cell)
+  .zoomed(F32(@zoom.scale), vec2(F32(@zoom.x), F32(@zoom.y)))
 
 fn window_size() -> Vec2 {
   (width, height) = Window.size()
@@ -20,6 +23,14 @@ task follow_window {
     await Window.wait_for(["resize"])
     @window = window_size()
   }
+}
+
+// With a teacher's title and hint, or on a phone, a bar can be tall enough to hide a strand.
+pub fn make_room_for(bar: HTMLElement, is_top: Bool) {
+  ResizeObserver(_ => {
+    height = F32(bar.get_bounding_client_rect().height)
+    if is_top { @bars.top = height } else { @bars.bottom = height }
+  }).observe(bar)
 }
 
 pub fn show_all() { @zoom = gestures.Placement {} }
