@@ -1,5 +1,6 @@
 // A lesson that a teacher has written. Its limits are on its types, so one that breaks them can't
 // be made, whether by the form or from a link.
+import json { Json }
 import ./motion/cell { Cell }
 import ./motion/packing { Need }
 import ./motion/rope { Rope }
@@ -16,10 +17,10 @@ pub type Title = Text where it.char_count() <= longest_title and not is_all_spac
 pub type Hint = Text where it.char_count() <= longest_hint
 pub type ReaderCount = Int where 1 <= it <= 30
 
-pub data Message { words: List<Word>, is_loop: Bool }
+pub data Message is Json { words: List<Word>, is_loop: Bool }
   where (if is_loop { shortest_loop } else { footprint }) <= words.size <= longest_strand
 
-pub data Plan {
+pub data Plan is Json {
   title: Title,
   hint: Hint,
   messages: List<Message>,

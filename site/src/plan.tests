@@ -18,7 +18,7 @@ pub fn plan_of(strands: Str) -> Plan {
 }
 
 // Half of these have all 96 words, or as many as their strands can hold.
-fn random_strands(edit rng: Rng) -> Text {
+pub fn random_strands(edit rng: Rng) -> Text {
   var lengths = List.filled(1 + rng.below(8), 3)
   total = min(if rng.chance(0.5) { 96 } else { 24 + rng.below(73) }, lengths.size * 48)
   while lengths.sum() < total {

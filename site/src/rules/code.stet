@@ -1,4 +1,5 @@
 // A small part of the genetic code: six beads (amino acids), with three words (codons) for each.
+import json { Json }
 
 pub table Bead | is_oily: Bool {
   leucine      | true
@@ -30,6 +31,8 @@ pub table Word | bead: Bead {
   ucc          | :serine
   uca          | :serine
 }
+
+pub Word is Json
 
 pub fn Word.spelling(self) -> Text { @name.upper_ascii() }
 

@@ -1,4 +1,5 @@
 // How many carriers a lesson gives each word.
+import json { Json }
 import ./code { Word }
 
 pub type CarrierCount = Int where 1 <= it <= 36
@@ -13,7 +14,7 @@ pub table supply_of(carriers: CarrierCount) -> Supply {
 }
 
 // There's a count for each word, in the order of `Word.all`.
-pub data Stock { counts: List<CarrierCount> } where counts.size == 18
+pub data Stock is Json { counts: List<CarrierCount> } where counts.size == 18
 
 pub fn Stock.carriers(self, word: Word) -> CarrierCount { @counts[Int(word)] }
 
