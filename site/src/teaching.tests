@@ -181,7 +181,7 @@ test "a mistake is explained beside its field, stays as it was typed, and stops 
     beside = tab.attribute(field, "aria-describedby") else ""
     expect tab.texts(css(".mistake")) == [explanation]
       and tab.texts(css("#{beside}")) == [explanation]
-    expect tab.value(field) == typed and tab.is_disabled("Start")
+    expect tab.value(field) == typed and tab.is_disabled("Start") and tab.is_disabled("Copy link")
     expect tab.count(css(".preview")) == (if field.starts_with("Strand") { 1 } else { 2 })
     replace_text(tab, field, good)
     expect tab.count(css(".mistake")) == 0 and not tab.is_disabled("Start")

@@ -1,10 +1,13 @@
 // The bars above and below the cell, and the keys that do the same things.
 import browser
 import icons { Drawing, Icon }
+import router
 import widgets/dialog
 import widgets/shortcuts { Command }
 import widgets/tabs
+import widgets/toasts
 import ../lessons { Lesson }
+import ../link
 import ../setup { Setup }
 import ./guide
 import ./hand { Tool }
@@ -44,6 +47,31 @@ fn start(lesson: Setup) {
   session.start(lesson)
   hand.choose(:swapping)
   viewport.show_all()
+}
+
+// This waits for "popstate" and not for a new fragment, so that opening the link that's already
+// showing starts it again.
+task open_links {
+  loop {
+    open_link(router.fragment())
+    await Window.wait_for(["popstate"])
+  }
+}
+
+fn open_link(fragment: Str) {
+  if link.read(fragment) is some(own) {
+    @showing = none
+    start(:written(own))
+  } else if not fragment.is_empty() {
+    start(:built_in(:rare_word))
+    toasts.show(
+      "That link couldn't be read. It may have been cut short.",
+      kind: :warning,
+      duration: 20s,
+    )
+  } else if session.lesson is :written(_) {
+    start(:built_in(:rare_word))
+  }
 }
 
 pub view TopBar() {

@@ -34,6 +34,10 @@ pub view Legend() {
     <dd>
       "Drag one to move it. Hold its arrow on a knob till a dotted line shows, and drop it to join them. Scroll or pinch to look closer."
     </dd>
+    <dt>"Lessons"</dt>
+    <dd>
+      "Make a lesson starts from the cell as it is now. Set its strands, readers and carriers, and copy its link to hand it out or hand it in. Changes only outlast a reload in a link."
+    </dd>
     <dt>"Keyboard"</dt>
     <dd>
       "On a strand's tag, Enter opens its card. The arrow keys drag its end, and Enter then drops it. On the cell itself, + and - zoom, the arrow keys look around, and 0 shows it all."

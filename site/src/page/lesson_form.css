@@ -17,3 +17,4 @@ textarea { min-height: 3.5rem; }
 .carriers input { min-width: 0; max-width: 4.5rem; padding-inline: 0.3rem; text-align: center; }
 .carriers .explanation { grid-column: 1 / -1; }
 footer p { flex-basis: 100%; font-size: 0.85rem; }
+.copied { display: grid; gap: 0.3rem; flex-basis: 100%; min-width: 0; }

@@ -1,12 +1,16 @@
 // The form in which a teacher writes her own lesson. It works on a draft, and never on the cell.
+import browser
 import icons { Icon }
 import ../draft { Draft, StrandDraft }
 import ../plan { Plan }
 import ../rules/code { Word }
 import ../rules/stock { Supply }
 import ../track { most_strands }
+import ./address
 import ./picker { WordTile }
 import ./session
+
+data Copied { lesson: Plan, url: Text, said: Text }
 
 pub view LessonForm(on.start: Plan, on.cancel) {
   var typed = Draft(session.lesson.title(), session.lesson.hint(), session.world)
@@ -16,6 +20,25 @@ pub view LessonForm(on.start: Plan, on.cancel) {
   // A word's shape goes by the number in the form, and it has none while that's a mistake.
   live supplies =
     @typed.carriers.map(field => draft.carrier_count(field).map(count => stock.supply_of(count)))
+
+  // The link is only shown for as long as the form still has the lesson that it holds.
+  var copied: Copied? = none
+
+  action copy_link(own: Plan) {
+    restart if running
+
+    url = address.link_to(own)
+    @copied = Copied { lesson: own, url, said: "Here's the link." }
+    if await Clipboard.write(url) {
+      @copied = Copied { lesson: own, url, said: "The link has been copied." }
+    } else {
+      @copied = Copied {
+        lesson: own,
+        url,
+        said: "The browser wouldn't copy the link, so copy it from here.",
+      }
+    }
+  }
 
   fn add_strand() {
     @typed.strands.push(StrandDraft {})
@@ -96,7 +119,20 @@ pub view LessonForm(on.start: Plan, on.cancel) {
       if @written is none {
         <p class="danger" role="status">"Mend what's marked in red first."</p>
       }
+      if @copied is some(shown) and shown.lesson == @written {
+        <div class="copied">
+          <p role="status">{shown.said}</p>
+          <LinkField url={shown.url}/>
+        </div>
+      }
       <button type="button" class="ghost" on.click={on.cancel()}>"Cancel"</button>
+      <button
+        type="button"
+        disabled={@written is none}
+        on.click={if @written is some(own) { copy_link(own) }}
+      >
+        "Copy link"
+      </button>
       <button class="primary" disabled={@written is none}>"Start"</button>
     </footer>
   </form>
@@ -137,6 +173,19 @@ view Strand(
       </button>
     </div>
   </div>
+}
+
+// A tap selects the whole link, since part of one is no use.
+view LinkField(url: Str) {
+  var field: HTMLInputElement? = none
+
+  <input
+    aria-label="Link"
+    readonly
+    value={url}
+    on.mount={@field = element}
+    on.click={if @field is some(shown) { shown.select() }}
+  />
 }
 
 // Numbers are kept as text too, so that whatever was typed stays beside its explanation.

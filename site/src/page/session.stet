@@ -7,6 +7,7 @@ import ../plan { Plan }
 import ../rules/code { Word }
 import ../setup { Setup }
 import ../world { Grip, Spot, World }
+import ./address
 
 const fast_speed = 4
 const nudge_length: F32 = 1.5
@@ -41,6 +42,7 @@ fn show(chosen: Setup, take next: World) {
   if chosen is :written(own) { @own_lesson = own }
   @picked = none
   @world = next
+  address.follow(chosen)
 }
 
 action offer_undo(left: Setup, cleared: World) {

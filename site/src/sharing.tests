@@ -1,0 +1,157 @@
+// A lesson is handed out as a link, and opened from one.
+import json
+import test_tabs { BrowserTab, css, open_blank_tab, wait }
+import ./app { expect_tags_apart, open_page, tap }
+import ./link { sealed }
+import ./plan { Plan, plan_of }
+import ./teaching {
+  census, open_plain, rarest_word, read_form, replace_text, shown_lesson, swap_rarest,
+}
+import ./world { World }
+
+with test_tabs
+
+fn address_of(strands: Str, title: plan.Title = "Mine") -> Text {
+  "/#{link.write(Plan { ..plan_of(strands), title })}"
+}
+
+fn open_with_gpu(address: Str, is_upright: Bool) -> BrowserTab {
+  tab = open_blank_tab(browser: "student")
+  tab.add_gpu()
+  tab.set_reduced_motion(true)
+  tab.set_gpu_drawing(false)
+  if is_upright { tab.resize(390, 800) } else { tab.resize(800, 560) }
+  tab.visit(address)
+  wait(100ms)
+  tab
+}
+
+test "an edited cell goes by its link to a fresh upright window, and a reload starts it again" {
+  set_time_limit(5m)
+  teacher = open_page()
+  tap(teacher, World(:rare_word).tracks[0].rope.knots[10])
+  teacher.click("Cut before it")
+  teacher.click(css(".tag b", text: "B"))
+  teacher.click("Make a loop")
+  teacher.click("Make a lesson")
+  replace_text(teacher, "Title", "Gène <b>&#% 🧬")
+  teacher.type("Hint", "")
+  form = read_form(teacher)
+  expect form.strands.map(one => (one.letters.split(' ').list().size, one.is_loop))
+    == [(10, false), (30, true), (20, false)]
+  expect form.strands[2].letters[44..47] == "AGG"
+
+  teacher.click("Copy link")
+  url = teacher.value("Link")
+  expect teacher.copied() == url and teacher.is_visible("The link has been copied.")
+  expect url.starts_with("http") and teacher.address() == "/"
+
+  // A link that no longer holds the form's lesson isn't left there to be copied.
+  teacher.type("Readers", "20")
+  expect not teacher.is_visible("Link")
+
+  address = "/#{url.cut('#').1 else ""}"
+  student = open_with_gpu(address, is_upright: true)
+  expect shown_lesson(student) == "Gène <b>&#% 🧬" and student.count(css("[role=tab]")) == 5
+  expect student.count(css("[role=tab] b")) == 0 and student.texts(css(".hint")).join("") == ""
+
+  // B's tag is inside its ring, and so needs no line.
+  expect student.count(css(".tag")) == 3 and student.count(css(".stems line")) == 2
+  student.click("Make a lesson")
+  expect read_form(student) == form
+  student.click("Cancel")
+  swap_rarest(student, "C", "CGU")
+  expect rarest_word(student, "C") == "Word 1 of strand C is CUG" and student.address() == address
+  student.reload()
+  wait(100ms)
+  expect rarest_word(student, "C") == "Word 12 of strand C is AGG"
+}
+
+test "the address has the lesson as written while its tab is showing, and none on another" {
+  set_time_limit(3m)
+  tab = open_plain("/?class=7")
+  tab.click("Make a lesson")
+  tab.type("Title", "Mine")
+  tab.click("Copy link")
+  address = "/?class=7#{tab.value("Link").cut('#').1 else ""}"
+  tab.click("Start")
+  expect tab.address() == address
+  tab.click("Rivals")
+  expect tab.address() == "/?class=7" and shown_lesson(tab) == "Rivals"
+  tab.click("Mine")
+  expect tab.address() == address
+  tab.click("Rivals")
+  tab.reload()
+  expect shown_lesson(tab) == "One rare word" and tab.count(css("[role=tab]")) == 4
+  expect tab.count(css(".toast")) == 0
+}
+
+test "a link starts its lesson in a page that's already open, and Undo brings back the edits" {
+  set_time_limit(5m)
+  (first, second) = (address_of("5", "First"), address_of("6 7", "Second"))
+  tab = open_with_gpu(first, is_upright: false)
+  for (opened, title) in [(second, "Second"), (first, "First")] {
+    swap_rarest(tab, "A", "CUA")
+    tab.click("Make a lesson")
+    tab.visit(opened)
+    wait(100ms)
+    expect shown_lesson(tab) == title and tab.address() == opened and tab.count(css("dialog")) == 0
+    expect rarest_word(tab, "A") == "Word 1 of strand A is CUG"
+    tab.click("Undo")
+    expect shown_lesson(tab) == "First" and tab.address() == first
+    expect rarest_word(tab, "A") == "Word 1 of strand A is CUA"
+    swap_rarest(tab, "A", "CUG")
+  }
+}
+
+test "Back leaves a link's lesson, and Forward starts it again" {
+  set_time_limit(3m)
+  tab = open_plain()
+  tab.visit(address_of("5"))
+  tab.back()
+  expect shown_lesson(tab) == "One rare word" and tab.address() == "/"
+  tab.forward()
+  expect shown_lesson(tab) == "Mine" and census(tab).sum() == 648
+}
+
+fn expect_refusal(tab: BrowserTab) {
+  expect shown_lesson(tab) == "One rare word" and tab.address() == "/"
+  expect tab.count(css(".toast")) == 1 and tab.has_text(css(".toast"), "link couldn't be read")
+}
+
+test "a bad link opens the first lesson and says so, in a new page or an open one" {
+  set_time_limit(5m)
+  good = address_of("(12)")
+  as_json = json.encode(plan_of("(12)"))
+  tab = open_plain(good[..good.size - 1])
+  expect_refusal(tab)
+  expect tab.count(css("[role=tab]")) == 4
+  for bad in [
+    good[..good.size - 9],
+    good[..10],
+    "/#%E0%A4%",
+    "/#{sealed(as_json.replace("[36,", "[37,"))}",
+    "/#{sealed(as_json.replace(`["cug",`, "["))}",
+  ] {
+    wait(21s)
+    tab.visit(good)
+    expect shown_lesson(tab) == "Mine" and tab.count(css(".toast")) == 0
+    tab.visit(bad)
+    expect_refusal(tab)
+  }
+}
+
+test "in the fullest lessons, no tag covers another" {
+  set_time_limit(5m)
+  tab = open_with_gpu("/", is_upright: each(false, true))
+  tab.set_frame_rate(15)
+  tab.click("Fast forward")
+  for (strands, count) in [("(12) ".repeat(8).trim(), 8), ("(48) (48)", 2), ("(48) 48", 2)] {
+    tab.visit(address_of(strands))
+    tab.click("Pause")
+    wait(3s)
+    tab.click("Pause")
+    expect_tags_apart(tab, count)
+    expect census(tab).sum() == 648
+  }
+}
