@@ -21,6 +21,7 @@ pub fn swap_word(edit world: World, spot: Spot, word: Word) {
   spec before = old world.tracks[spot.track].strand.words
   claim only_synonyms_changed(old world, world, spot.track)
   claim if old world.fits_the_cell() { world.fits_the_cell() }
+  claim world.swarm.fleet == old world.swarm.fleet
   claim every at, now in world.tracks[spot.track].strand.words {
     now == (if at == spot.word and word.bead == before[at].bead { word } else { before[at] })
   }
@@ -34,6 +35,7 @@ pub fn swap_throughout(edit world: World, spot: Spot, word: Word) {
   spec picked = before[spot.word]
   claim only_synonyms_changed(old world, world, spot.track)
   claim if old world.fits_the_cell() { world.fits_the_cell() }
+  claim world.swarm.fleet == old world.swarm.fleet
   claim every at, now in world.tracks[spot.track].strand.words {
     now == (if before[at] == picked and word.bead == picked.bead { word } else { before[at] })
   }
@@ -77,6 +79,7 @@ pub fn cut(edit world: World, spot: Spot) {
   claim succeeds == (whole.is_loop or (is_inside and before.size < 8))
   claim if fails { identical(world, old world) }
   claim if old world.fits_the_cell() { world.fits_the_cell() }
+  claim world.swarm.fleet == old world.swarm.fleet
   claim every index, other in before {
     index == spot.track or world.tracks[index].strand == other.strand
   }
@@ -148,6 +151,7 @@ pub fn join(edit world: World, front: Size, back: Size) {
 
   claim if fails { identical(world, old world) }
   claim if old world.fits_the_cell() { world.fits_the_cell() }
+  claim world.swarm.fleet == old world.swarm.fleet
 
   // A new loop keeps its words, and its readers but for perhaps the last.
   claim if succeeds and front == back {

@@ -22,3 +22,9 @@ pub fn read(fragment: Str) -> Plan? {
 
 // Without this, a character that was changed on the way could spell another good lesson.
 fn checksum(body: Str) -> Text { codec.hex(crc.crc32(0, body).be_bytes()) }
+
+pub proof fn a_link_opens_its_lesson(lesson: Plan) { claim read(write(lesson)) == lesson }
+
+pub proof fn a_link_that_is_cut_short_opens_nothing(lesson: Plan, kept: Str) {
+  claim if write(lesson).starts_with(kept) and kept != write(lesson) { read(kept) is none }
+}

@@ -28,12 +28,29 @@ pub data Plan is Json {
   stock: Stock,
 } where 1 <= messages.size <= most_strands and words_in(messages) <= most_words
 
+// The limits again, as README.md gives them, so that a slip in one of the code's constants shows.
+pub proof fn every_lesson_is_within_the_limits(lesson: Plan, word: Word) {
+  claim 1 <= lesson.title.char_count() <= 40 and lesson.hint.char_count() <= 200
+  claim 1 <= lesson.readers <= 30 and 1 <= lesson.stock.carriers(word) <= 36
+  claim 1 <= lesson.messages.size <= 8 and lesson.messages.sum(message => message.words.size) <= 96
+  claim every message in lesson.messages {
+    (if message.is_loop { 12 } else { 3 }) <= message.words.size <= 48
+  }
+}
+
 pub fn is_all_spaces(text: Str) -> Bool { text.chars.all(letter => letter.is_space()) }
 
 pub fn words_in(messages: [Message]) -> Int { messages.sum(message => message.words.size) }
 
 // The strands start with no readers on them.
 pub fn Plan.tracks(self, home: Cell) -> List<Track> {
+  claim result.size == @messages.size and every index, message in @messages {
+    result[index].strand.words == message.words
+      and result[index].strand.is_loop == message.is_loop
+      and result[index].rope.knots.size == message.words.size
+      and result[index].rope.is_ring == message.is_loop
+  }
+
   needs = @messages.map(message => Need { length: message.words.size, is_ring: message.is_loop })
   knots = packing.arrange(needs, home)
   var laid = List<Track>()

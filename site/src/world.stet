@@ -36,8 +36,10 @@ pub data World {
 
 // Every edit and every step keeps this true. The limits are written out as README.md gives them,
 // so that a slip in one of the code's constants shows.
-pub spec fn World.fits_the_cell(self) -> Bool {
-  1 <= @tracks.size <= 8 and every track in @tracks {
+pub spec fn World.fits_the_cell(self) -> Bool { fit_the_cell(@tracks) }
+
+spec fn fit_the_cell(tracks: [Track]) -> Bool {
+  1 <= tracks.size <= 8 and every track in tracks {
     (if track.strand.is_loop { 12 } else { 3 }) <= track.strand.words.size <= 48
       and track.rope.knots.size == track.strand.words.size
       and track.rope.is_ring == track.strand.is_loop
@@ -45,15 +47,27 @@ pub spec fn World.fits_the_cell(self) -> Bool {
 }
 
 pub fn World.new(lesson: Lesson, home: Cell = Cell {}) -> World {
+  claim result.swarm.fleet.stock == stock.usual
+
   World.begun(lesson.tracks(home), lesson.readers, stock.usual, home)
 }
 
 pub fn World.planned(written: Plan, home: Cell = Cell {}) -> World {
+  // It starts with just the strands and the carriers that were written.
+  claim result.fits_the_cell() and result.swarm.fleet.stock == written.stock
+  claim result.tracks.size == written.messages.size and every index, message in written.messages {
+    result.tracks[index].strand.words == message.words
+      and result.tracks[index].strand.is_loop == message.is_loop
+  }
+
   World.begun(written.tracks(home), written.readers, written.stock, home)
 }
 
 // A new world has already run for a few seconds, so that everything in it is under way.
 fn World.begun(take tracks: List<Track>, readers: Size, given: Stock, home: Cell) -> World {
+  claim result.swarm.fleet.stock == given and have_same_messages(old tracks, result.tracks)
+  claim if fit_the_cell(old tracks) { result.fits_the_cell() }
+
   var rng = random.new(1)
   var ribosomes = List.filled_by(readers, _ => Ribosome(home.random_point(edit rng, 3)))
   for track in tracks {
@@ -126,12 +140,10 @@ pub fn World.time(self) -> F32 { F32(@ticks) * tick }
 
 pub fn World.step(edit self) {
   claim if old @fits_the_cell() { @fits_the_cell() }
+  claim @swarm.fleet.stock == old @swarm.fleet.stock
 
   // Only a student changes a message, and the traffic never does.
-  claim @tracks.size == old @tracks.size and every index, before in old @tracks {
-    @tracks[index].strand.words == before.strand.words
-      and @tracks[index].strand.is_loop == before.strand.is_loop
-  }
+  claim have_same_messages(old @tracks, @tracks)
 
   @ticks += 1
   @move_ropes()
@@ -143,7 +155,17 @@ pub fn World.step(edit self) {
   @crumbs.retain(speck => speck.left > 0)
 }
 
+spec fn have_same_messages(before: [Track], after: [Track]) -> Bool {
+  after.size == before.size and every index, was in before {
+    after[index].strand.words == was.strand.words
+      and after[index].strand.is_loop == was.strand.is_loop
+  }
+}
+
 pub fn World.run(edit self, seconds: Int) {
+  claim if old @fits_the_cell() { @fits_the_cell() }
+  claim @swarm.fleet.stock == old @swarm.fleet.stock and have_same_messages(old @tracks, @tracks)
+
   for _ in 0..seconds * cell.ticks_a_second { @step() }
 }
 

@@ -20,6 +20,10 @@ data Plot { corner: Vec2, size: Vec2 }
 // The knots of each rope. One that's too large for its plot is drawn small, and pushes its
 // neighbors aside as it grows to its length.
 pub fn arrange(needs: [Need], home: Cell) -> List<List<Vec2>> {
+  claim result.size == needs.size and every k, need in needs {
+    if need.length > 0 { result[k].size == need.length }
+  }
+
   tenants = needs.map(need => Tenant(need))
   size = (Cell {}.half_size() - margin) * 2.0 + clearance
   (plots, _) = divide(Plot { corner: size * -0.5, size }, tenants)

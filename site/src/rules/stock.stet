@@ -13,6 +13,10 @@ pub table supply_of(carriers: CarrierCount) -> Supply {
   else  => :plentiful
 }
 
+claim every count: CarrierCount {
+  (supply_of(count) == :rare) == (count == 1) and (supply_of(count) == :plentiful) == (count >= 10)
+}
+
 // There's a count for each word, in the order of `Word.all`.
 pub data Stock is Json { counts: List<CarrierCount> } where counts.size == 18
 
