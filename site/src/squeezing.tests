@@ -4,6 +4,7 @@ import random { Rng }
 import ./edits
 import ./lessons { Lesson }
 import ./motion/cell { Cell, ticks_a_second }
+import ./plan { plan_of, random_strands }
 import ./world { Grip, Spot, World }
 
 fn smallest_radius(world: World) -> F32 {
@@ -173,4 +174,25 @@ test "whatever has just been cut out of a strand, no join that's offered crushes
   }
 
   expect joins >= 100
+}
+
+test "a large loop that's dragged at short strands doesn't crush them into each other" {
+  set_time_limit(5m)
+  (strands, is_upright, back) =
+    each(("(48) 3 6", true, 2), ("(48) 3 6", false, 1), ("(39) 3 3 3 3 3 6", false, 3))
+  var world = World.planned(plan_of(strands), Cell { is_upright })
+  expect drag_and_drop(edit world, 0, back, short: 0) > 1
+}
+
+test "in a teacher's lesson too, readers aren't crushed and soon recover" (home: Cell, seed: u64) {
+  set_time_limit(10m)
+  var rng = random.new(seed)
+  var world = World.planned(plan_of(random_strands(edit rng)), home)
+  for _ in 0..3 {
+    expect meddle(edit world, edit rng) > 0.5
+    expect run_watching(edit world, [0, 30, 90][rng.below(3)]) > 0.5
+  }
+
+  expect run_watching(edit world, 6 * ticks_a_second) > 0.5
+  expect smallest_radius(world) > 1
 }

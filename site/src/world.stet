@@ -181,15 +181,17 @@ fn World.move_ropes(edit self) {
   }
 }
 
-// The pull eases off as readers get squeezed, so that a drag can't crush a strand. It stops when
-// the end has all but reached a start that the pointer is near, or it would push that away.
+// The pull eases off as readers get squeezed, or as a ring is squashed where it has none, so that a
+// drag can't crush a strand. It stops when the end has all but reached a start that the pointer is
+// near, or it would push that away.
 fn World.drag(edit self) {
   held = @grip else return
   near = clearance + 1
   if @start_near(held, near) is some(back) and @span(held.spot.track, back) < near { return }
 
   tightest = @ribosomes.map(body => body.radius).min() else ribosome.full_radius
-  effort = max(smoothstep(1.3, 1.5, tightest), 0.1)
+  roundness = 1 - smoothstep(0.5, 1.5, @tracks[held.spot.track].rope.dent())
+  effort = max(min(smoothstep(1.3, 1.5, tightest), roundness), 0.1)
   @tracks[held.spot.track].rope.pull(held.spot.word, held.goal, @cell, effort)
 }
 

@@ -85,6 +85,15 @@ pub fn Rope.end(self) -> Vec2 { @knots[@knots.size - 1] }
 // How far apart its ends are.
 pub fn Rope.gap(self) -> F32 { (@knots[0] - @end()).length() }
 
+// How far a closed ring has been pressed in from its circle. It's 0 for any other rope.
+pub fn Rope.dent(self) -> F32 {
+  if not @is_linked { return 0 }
+  (center, radius) = (@center(), F32(@knots.size) / tau)
+  var deepest: F32 = 0
+  for knot in @knots { deepest = max(deepest, radius - (knot - center).length()) }
+  deepest
+}
+
 // The middle of the gap between its ends.
 fn Rope.mouth(self) -> Vec2 { @knots[0].mix(@end(), 0.5) }
 
