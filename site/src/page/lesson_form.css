@@ -18,3 +18,9 @@ textarea { min-height: 3.5rem; }
 .carriers .explanation { grid-column: 1 / -1; }
 footer p { flex-basis: 100%; font-size: 0.85rem; }
 .copied { display: grid; gap: 0.3rem; flex-basis: 100%; min-width: 0; }
+
+/* That would leave too little of the fields on a short screen, so there it all scrolls. */
+@media (max-height: 480px) {
+  .lesson-form { flex: none; }
+  .fields { overflow-y: visible; }
+}
