@@ -6,6 +6,7 @@ import ./lessons { Lesson }
 import ./motion/cell { Cell, angle_between, ticks_a_second }
 import ./motion/ribosome { full_radius, middle_height }
 import ./motion/rope { Rope }
+import ./plan { plan_of }
 import ./world { Deed, Play, Spot, World, act, step_ropes }
 
 // ## What it is to be closed
@@ -238,4 +239,24 @@ test "loops of any length close in a full cell, however its strands are strewn o
   }
 
   expect_closing(edit world)
+}
+
+// But for the first three, these were the slowest of some 10,000 lessons that were drawn at random.
+test "loops that a student makes in a teacher's fullest lessons close too" {
+  set_time_limit(5m)
+  (strands, is_upright) = each(
+    ("48 48", false),
+    ("(48) 48", true),
+    ("12 12 12 12 12 12 12 12", false),
+    ("3 7 3 3 26 44 7 3", false),
+    ("3 13 3 24 48 5", false),
+    ("48 3 8 14 3 5 (12) 3", false),
+    ("(28) 14 27 27", false),
+    ("6 (13) (48) 14 14", true),
+    ("40 (25) (31)", true),
+  )
+  var world = World.planned(plan_of(strands), Cell { is_upright })
+  for index in 0..world.tracks.size { loop_if_long_enough(edit world, index) }
+  worst = expect_closing(edit world)
+  expect worst.radius > 0.5
 }

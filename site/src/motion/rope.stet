@@ -25,6 +25,10 @@ const patience: F32 = 3
 // After this many it's wedged or tangled, and gets rougher with them.
 const last_resort: F32 = 6
 
+// After this many its neighbors have nowhere to go. It curls harder, and turns its ends away from
+// the membrane.
+const stalemate: F32 = 8
+
 // `winding` is 1 if the readers ride on the left of the way that they're going, and -1 if on the
 // right. A ring winds so that they're on its outside. A new ring's ends are only linked once it
 // has curled up enough for them to meet, with no other rope inside it.
@@ -120,7 +124,7 @@ fn Rope.surrounds(self, at: Vec2) -> Bool {
 pub fn Rope.step(edit self, home: Cell, time: F32) {
   for edit knot in @knots { knot += cell.current(knot, time) * tick }
   if @is_ring { @round_out() }
-  if @is_blocked { @face_along(home) }
+  if @is_blocked or @waited > stalemate { @face_along(home) }
   @avoid_itself()
   for _ in 0..3 {
     @smooth()
@@ -189,10 +193,11 @@ fn Rope.round_out(edit self) {
     fit += vec2(arc[k].dot(knot - center), arc[k].cross(knot - center))
   }
 
+  urge = (1 + (@waited - stalemate) / 2).clamp(1, 3)
   for k in 0..@knots.size {
     goal = center + (arc[k] - middle).rotate(fit.normalize_or_zero())
-    nearer = @knots[k].mix(goal, 0.06)
-    @knots[k] = if @is_linked { nearer } else { step_toward(@knots[k], nearer, curling_speed) }
+    nearer = @knots[k].mix(goal, 0.06 * urge)
+    @knots[k] = if @is_linked { nearer } else { step_toward(@knots[k], nearer, curling_speed * urge) }
   }
 }
 
