@@ -1,6 +1,8 @@
 // Any lesson that's accepted has to lie well in the cell, and keep the rules.
 import random { Rng }
 import ./draft { Draft, StrandDraft, draft_of, strand_of }
+import ./drawing/carriers
+import ./drawing/markers
 import ./drawing/words
 import ./edits
 import ./loops { all_closed, describe, tightest_seat }
@@ -110,8 +112,8 @@ test "whatever is done to any lesson, the bodies agree with the rules, and no ca
     for _ in 0..60 { step_and_check(edit world) }
   }
 
-  carriers = world.swarm.fleet.carriers
-  expect Word.all.map(word => carriers.count(carrier => carrier.kind == word)) == counts
+  fleet = world.swarm.fleet.carriers
+  expect Word.all.map(word => fleet.count(carrier => carrier.kind == word)) == counts
   expect world.ribosomes.size == readers
 }
 
@@ -144,4 +146,18 @@ test "a lone reader on a lone strand makes the chain that was typed, again and a
   world.run(55)
   expect world.curls.size >= 3
   expect world.curls.all(made => made.beads == [:isoleucine, :glycine, :leucine, :arginine])
+}
+
+test "carriers' badges and a jam's dotted lines go by the lesson's own numbers" {
+  var typed = Draft { ..draft_of([StrandDraft { letters: "CUG CUG CUG" }]), readers: "1" }
+  typed.carriers[Int(Word.cug)] = "1"
+  var world = World.planned(typed.to_plan() else panic("it has no mistake")), most_lines = 0
+  badges = carriers.clovers(world.swarm).map(clover => clover.supply)
+  expect badges[0] == :rare and badges[1..] == List.filled(17 * 36, stock.Supply.plentiful)
+  for _ in 0..20 {
+    world.run(1)
+    most_lines = max(most_lines, markers.tethers(world).size)
+  }
+
+  expect most_lines == 1
 }
