@@ -197,7 +197,11 @@ fn Rope.round_out(edit self) {
   for k in 0..@knots.size {
     goal = center + (arc[k] - middle).rotate(fit.normalize_or_zero())
     nearer = @knots[k].mix(goal, 0.06 * urge)
-    @knots[k] = if @is_linked { nearer } else { step_toward(@knots[k], nearer, curling_speed * urge) }
+    @knots[k] = if @is_linked {
+      nearer
+    } else {
+      step_toward(@knots[k], nearer, curling_speed * urge)
+    }
   }
 }
 
