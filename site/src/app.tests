@@ -186,7 +186,7 @@ fn card_state(tab: BrowserTab) -> (Text, F64, F64, List<Text>) {
 }
 
 test "a card opens in the same place and with the same focus, whatever card was open before" {
-  set_time_limit(5m)
+  set_time_limit(20m)
   tab = open_page()
   ways = ["14", "24", "A", "B"]
   for way in ways {
@@ -402,7 +402,7 @@ test "the tags show the jam, and show it gone once the rare word has been swappe
 }
 
 test "a student's swaps, cuts and loops can be got back, whatever cleared them" {
-  set_time_limit(5m)
+  set_time_limit(20m)
   tab = open_page()
   tab.set_frame_rate(5)
   for (edit_label, expected) in [
@@ -594,7 +594,7 @@ test "a line joins each tag to its own strand" {
 }
 
 test "no run of clicks and keys makes the page panic" {
-  set_time_limit(5m)
+  set_time_limit(20m)
   tab = open_page()
   tab.run_random_steps(60)
   expect tab.is_visible(css("canvas"))

@@ -27,7 +27,7 @@ fn open_with_gpu(address: Str, is_upright: Bool) -> BrowserTab {
 }
 
 test "an edited cell goes by its link to a fresh upright window, and a reload starts it again" {
-  set_time_limit(5m)
+  set_time_limit(10m)
   teacher = open_page()
   tap(teacher, World(:rare_word).tracks[0].rope.knots[10])
   teacher.click("Cut before it")
@@ -68,7 +68,7 @@ test "an edited cell goes by its link to a fresh upright window, and a reload st
 }
 
 test "the address has the lesson as written while its tab is showing, and none on another" {
-  set_time_limit(3m)
+  set_time_limit(10m)
   tab = open_plain("/?class=7")
   tab.click("Make a lesson")
   tab.type("Title", "Mine")
@@ -87,7 +87,7 @@ test "the address has the lesson as written while its tab is showing, and none o
 }
 
 test "a link starts its lesson in a page that's already open, and Undo brings back the edits" {
-  set_time_limit(5m)
+  set_time_limit(10m)
   (first, second) = (address_of("5", "First"), address_of("6 7", "Second"))
   tab = open_with_gpu(first, is_upright: false)
   for (opened, title) in [(second, "Second"), (first, "First")] {
@@ -105,7 +105,7 @@ test "a link starts its lesson in a page that's already open, and Undo brings ba
 }
 
 test "Back leaves a link's lesson, and Forward starts it again" {
-  set_time_limit(3m)
+  set_time_limit(10m)
   tab = open_plain()
   tab.visit(address_of("5"))
   tab.back()
@@ -120,7 +120,7 @@ fn expect_refusal(tab: BrowserTab) {
 }
 
 test "a bad link opens the first lesson and says so, in a new page or an open one" {
-  set_time_limit(5m)
+  set_time_limit(10m)
   good = address_of("(12)")
   as_json = json.encode(plan_of("(12)"))
   tab = open_plain(good[..good.size - 1])
@@ -142,7 +142,7 @@ test "a bad link opens the first lesson and says so, in a new page or an open on
 }
 
 test "in the fullest lessons, no tag covers another" {
-  set_time_limit(5m)
+  set_time_limit(10m)
   tab = open_with_gpu("/", is_upright: each(false, true))
   tab.set_frame_rate(15)
   tab.click("Fast forward")

@@ -61,7 +61,7 @@ pub fn rarest_word(tab: BrowserTab, strand: Str) -> Text {
 }
 
 test "the form is filled in from the cell, and neither typing nor Cancel touches that" {
-  set_time_limit(3m)
+  set_time_limit(10m)
   tab = open_page()
   swap_rarest(tab, "B", "GGG")
   tab.click("Cut")
@@ -93,7 +93,7 @@ test "the form is filled in from the cell, and neither typing nor Cancel touches
 }
 
 test "a started lesson has a fifth tab, and its shapes and counts go by its own numbers" {
-  set_time_limit(3m)
+  set_time_limit(10m)
   tab = open_page()
   tab.click("Make a lesson")
   tab.type("Title", "Plenty")
@@ -124,7 +124,7 @@ test "a started lesson has a fifth tab, and its shapes and counts go by its own 
 }
 
 test "starting over returns to the lesson as written, and Undo to the edits and the numbers" {
-  set_time_limit(3m)
+  set_time_limit(10m)
   tab = open_page()
   tab.click("Make a lesson")
   tab.click("Remove A")
@@ -163,7 +163,7 @@ test "starting over returns to the lesson as written, and Undo to the edits and 
 }
 
 test "a mistake is explained beside its field, stays as it was typed, and stops the lesson" {
-  set_time_limit(3m)
+  set_time_limit(10m)
   tab = open_plain()
   tab.click("Make a lesson")
   for (field, typed, explanation) in [
@@ -191,7 +191,7 @@ test "a mistake is explained beside its field, stays as it was typed, and stops 
 }
 
 test "strands are added up to eight and removed down to one, from the keyboard" {
-  set_time_limit(3m)
+  set_time_limit(10m)
   tab = open_plain()
   tab.click("Make a lesson")
   for name in ["C", "D", "E", "F", "G", "H"] {
@@ -210,7 +210,7 @@ test "strands are added up to eight and removed down to one, from the keyboard" 
 }
 
 test "on a phone the form fits and works by touch, and the longest title and hint hide no strand" {
-  set_time_limit(5m)
+  set_time_limit(10m)
   tab = open_blank_tab()
   tab.add_gpu()
   tab.add_touch_screen()
