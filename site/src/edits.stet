@@ -1,6 +1,6 @@
 // What a student can do to the strands. Each edit changes a strand and its rope together.
 import ./rules/code { Word }
-import ./rules/strand { Strand }
+import ./rules/strand { Strand, have_same_places }
 import ./track { Track, longest_strand, most_strands, shortest_loop }
 import ./world { Grip, Spot, World }
 
@@ -65,6 +65,42 @@ spec fn only_synonyms_changed(before: World, after: World, edited: Int) -> Bool 
       and now.words.map(word => word.bead) == was.words.map(word => word.bead)
       and now.readers == was.readers
       and now.is_loop == was.is_loop
+  }
+}
+
+// ## Mutating
+
+// Puts a word of any color at this spot. A carrier that was coming for the old word is set free at
+// the next step, as it is after a swap.
+pub fn mutate(edit world: World, spot: Spot, word: Word) {
+  spec before = old world.tracks[spot.track]
+  claim if old world.fits_the_cell() { world.fits_the_cell() }
+
+  // Just the word that was picked changes, and the strand's readers keep their places.
+  claim every at, now in world.tracks[spot.track].strand.words {
+    now == (if at == spot.word { word } else { before.strand.words[at] })
+  }
+
+  claim {
+    after = world.tracks[spot.track]
+    identical(after, Track { ..before, strand: after.strand })
+      and after.strand.words.size == before.strand.words.size
+      and after.strand.is_loop == before.strand.is_loop
+      and have_same_places(before.strand.readers, after.strand.readers)
+  }
+
+  // No other strand is disturbed, and nor is any carrier or finished curl.
+  claim world.tracks.size == old world.tracks.size and every index, other in old world.tracks {
+    index == spot.track or identical(world.tracks[index], other)
+  }
+
+  claim identical(world, World { ..old world, tracks: world.tracks, ribosomes: world.ribosomes })
+
+  world.tracks[spot.track].strand.mutate(spot.word, word)
+  for reader in world.tracks[spot.track].strand.readers {
+    if reader.at > spot.word {
+      world.ribosomes[reader.id].tail.links[spot.word].bead = word.bead
+    }
   }
 }
 

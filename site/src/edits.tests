@@ -1,8 +1,10 @@
 import shading { Vec2, vec2 }
+import ./draft { Draft, StrandDraft, draft_of }
 import ./lessons { Lesson }
-import ./motion/cell { Cell }
-import ./rules/code
+import ./motion/cell { Cell, tick, ticks_a_second }
+import ./rules/code { Bead }
 import ./tally { Tally }
+import ./world { expect_agreement, step_and_check }
 
 const rare_spot = Spot { track: 0, word: 21 }
 
@@ -159,6 +161,110 @@ test "so do those of the shortest loop and the longest" {
   world.run(15)
   expect world.tracks.map(lane => (lane.strand.words.size, lane.rope.is_linked))
     == [(48, true), (12, true)]
+}
+
+// ## Mutating
+
+// The chains that are finished in the next so many seconds.
+fn chains_made(edit world: World, seconds: Int) -> List<List<Bead>> {
+  var made = List<List<Bead>>()
+  for _ in 0..seconds * ticks_a_second {
+    world.step()
+    for finished in world.curls {
+      if finished.age < 1.5 * tick { made.push(finished.beads) }
+    }
+  }
+
+  made
+}
+
+test "with its rare word mutated, A keeps up with B, and their chains differ in bead 22 alone" {
+  set_time_limit(5m)
+  var world = World(:rare_word, Cell { is_upright: each(false, true) })
+  before = seats(world.tracks[0])
+  mutate(edit world, rare_spot, :ggc)
+  expect before.size == 8 and seats(world.tracks[0]) == before
+
+  for edit lane in world.tracks { lane.tally = Tally() }
+  made = chains_made(edit world, 300)
+  (ours, theirs) = (world.tracks[0].tally.total, world.tracks[1].tally.total)
+  expect ours * 4 >= theirs * 3 > 0
+
+  usual = world.tracks[1].strand.words.map(word => word.bead)
+  mutant = usual[..21] + [Bead.glycine] + usual[22..]
+  expect usual[21] == :arginine and made.size == ours + theirs
+  expect made.count(chain => chain == mutant) == ours
+  expect made.count(chain => chain == usual) == theirs
+}
+
+test "a reader that's waiting at a mutated word sends the old carrier away, and calls the new" {
+  var world = World(:rare_word)
+  waiting = world.tracks[0].strand.readers[0].id
+  while coming_for(world, waiting).is_empty() { world.step() }
+  expect coming_for(world, waiting) == [:agg]
+  mutate(edit world, rare_spot, :gga)
+  world.step()
+  expect coming_for(world, waiting) == [:gga] and world.swarm.free_carriers(:agg).size == 1
+  while world.tracks[0].strand.readers[0].at == 21 { step_and_check(edit world) }
+  expect world.swarm.free_carriers(:gga).is_empty() and world.swarm.free_carriers(:agg).size == 1
+}
+
+// The kinds of the carriers that are on their way to a reader.
+fn coming_for(world: World, reader: Size) -> List<Word> {
+  var kinds = List<Word>()
+  for id, swimmer in world.swarm.swimmers {
+    if swimmer.errand is :delivering(call) and call.reader == reader {
+      kinds.push(world.swarm.fleet.carriers[id].kind)
+    }
+  }
+
+  kinds
+}
+
+test "growing chains show a mutation at once and finish with it, and curls stay as they are" {
+  set_time_limit(5m)
+  var world = World(:rare_word)
+  if each(false, true) { join(edit world, 1, 1) }
+  before = copy world
+  mutate(edit world, Spot { track: 1, word: 0 }, :agc)
+  expect seats(world.tracks[1]) == seats(before.tracks[1])
+  expect world.curls.size == 4 and world.curls.all(finished => finished.beads[0] == :glycine)
+
+  leaders = world.tracks.map(lane => world.ribosomes[lane.strand.readers[0].id])
+  expect leaders.map(body => body.tail.links[0].bead) == [:glycine, :serine]
+  expect_agreement(world)
+  made = chains_made(edit world, 30)
+  finished_by_b = world.tracks[1].tally.total - before.tracks[1].tally.total
+  expect made.count(chain => chain[0] == :serine) == finished_by_b > 0
+}
+
+// A lesson with one loop of twelve words. UCA has 20 carriers, and AGG has 1.
+fn lone_loop(letters: Str, readers: Int) -> World {
+  var typed = Draft { ..draft_of([StrandDraft { letters, is_loop: true }]), readers: "{readers}" }
+  typed.carriers[Int(Word.uca)] = "20"
+  typed.carriers[Int(Word.agg)] = "1"
+  World.planned(typed.to_plan() else panic("it has no mistake"))
+}
+
+test "a loop of leucines stays closed when its last word is mutated, and each chain ends in serine" {
+  set_time_limit(5m)
+  var world = lone_loop("CUG".repeat(12), readers: 1)
+  world.run(each(0..6))
+  mutate(edit world, Spot { track: 0, word: 11 }, :uca)
+  made = chains_made(edit world, 90)
+  expect world.tracks[0].strand.is_loop and world.tracks[0].rope.is_linked and made.size >= 3
+  expect made.all(chain => chain == List.filled(11, Bead.leucine) + [Bead.serine])
+}
+
+test "a queue that reaches back across a loop's join keeps its places" {
+  var world = lone_loop("CUG AGG {"CUG".repeat(10)}", readers: 2)
+  world.run(2)
+  before = seats(world.tracks[0])
+  expect before.map(((_, at)) => at) == [10, 1]
+  mutate(edit world, Spot { track: 0, word: 1 }, :uca)
+  expect seats(world.tracks[0]) == before
+  made = chains_made(edit world, 20)
+  expect made.size >= 2 and made.all(chain => chain[1] == :serine)
 }
 
 // ## Dropping one strand on another

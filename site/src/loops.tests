@@ -195,9 +195,10 @@ test "every loop closes, whatever was cut, joined, looped or dragged before" (
 ) {
   set_time_limit(10m)
   var world = World(lesson, home), rng = random.new(seed)
+  deeds = Deed.all.filter(deed => deed != :mutating)  // A mutation moves no rope.
   for _ in 0..8 {
     (track, word, choice) = (u8(rng.below(256)), u8(rng.below(256)), u8(rng.below(256)))
-    deed = Deed.all[rng.below(Deed.all.size)]
+    deed = deeds[rng.below(deeds.size)]
     act(edit world, Play { deed, track, word, choice }) catch edits.Refusal(_) { continue }
     if deed == :dragging { world.run(1) }
     world.grip = none

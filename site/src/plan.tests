@@ -101,7 +101,7 @@ test "whatever is done to any lesson, the bodies agree with the rules, and no ca
   seed: u64,
   readers: ReaderCount,
   counts: [stock.CarrierCount; 18],
-  plays: [Play; 4],
+  plays: [Play; 5],
 ) {
   set_time_limit(10m)
   var rng = random.new(seed)

@@ -4,7 +4,7 @@ import shading { vec2 }
 import ./edits
 import ./rules/code
 
-pub type Deed = swapping | cutting | looping | joining | dragging
+pub type Deed = swapping | cutting | looping | joining | dragging | mutating
 pub data Play { deed: Deed, track: u8, word: u8, choice: u8 }
 
 pub fn act(edit world: World, play: Play) {
@@ -14,6 +14,7 @@ pub fn act(edit world: World, play: Play) {
   are_open = not world.tracks[index].strand.is_loop and not world.tracks[other].strand.is_loop
   match play.deed {
     :swapping => edits.swap_word(edit world, spot, world.word_at(spot).synonyms()[play.choice % 3])
+    :mutating => edits.mutate(edit world, spot, Word.all[play.choice % 18])
     :cutting => edits.cut(edit world, spot)
     :looping => edits.join(edit world, index, index)
     :joining => if are_open { edits.join(edit world, index, other) }
@@ -40,7 +41,7 @@ pub fn step_and_check(edit world: World) {
   }
 }
 
-fn expect_agreement(world: World) {
+pub fn expect_agreement(world: World) {
   seated = world.tracks.flat_map(lane => lane.strand.readers)
   for id, body in world.ribosomes {
     expect seated.count(reader => reader.id == id) == (if body.job is :reading(_) { 1 } else { 0 })
@@ -95,7 +96,7 @@ fn bodies_are_apart(world: World) -> Bool {
 
 test "whatever is done to the strands, the bodies agree with the rules" (
   lesson: Lesson,
-  plays: [Play; 8],
+  plays: [Play; 10],
 ) {
   set_time_limit(5m)
   var world = World(lesson)

@@ -1,5 +1,5 @@
-// Where a carrier meets a reader. Once a lesson has started, this is how every bead gets into a
-// chain.
+// Where a carrier meets a reader. Once a lesson has started, this is the only way that a chain
+// grows.
 import ./code { Bead, matches }
 import ./fleet { Fleet, only_cargo_changed }
 import ./strand { Strand, has_stepped }

@@ -117,6 +117,28 @@ pub fn Strand.swap_word(edit self, at: Size, word: Word) -> ignorable Bool {
   true
 }
 
+// Replaces a word with any other. A chain has to match its strand, so one that already has the old
+// word's bead gets the new one in its place.
+pub fn Strand.mutate(edit self, at: Size, word: Word) {
+  require at < @words.size
+  claim @words.size == old @words.size and @is_loop == old @is_loop
+  claim every k in 0..@words.size {
+    @words[k] == (if k == at { word } else { (old @words)[k] })
+  }
+
+  claim have_same_places(old @readers, @readers)
+
+  @words[at] = word
+  for edit reader in @readers {
+    if reader.at > at { reader.chain[at] = word.bead }
+  }
+}
+
+pub spec fn have_same_places(before: [Reader], after: [Reader]) -> Bool {
+  after.size == before.size
+    and every k in 0..before.size { after[k].id == before[k].id and after[k].at == before[k].at }
+}
+
 // Each piece has to be long enough to hold a reader.
 pub fn Strand.can_cut(self, at: Int) -> Bool {
   not @is_loop and footprint <= at <= @words.size - footprint

@@ -57,6 +57,16 @@ fn queue_at(places: [Size]) -> Strand {
   strand
 }
 
+test "after a mutation, a reader makes the new chain, whether it's past the word, on it or behind" {
+  var strand = queue_at([7, 4, 1])
+  (at, word) = each((0, Word.ggc), (3, Word.ggc), (4, Word.cua), (8, Word.ggc))
+  var expected = strand.words.map(one => one.bead)
+  expected[at] = word.bead
+  strand.mutate(at, word)
+  expect positions(strand) == [(0, 7), (1, 4), (2, 1)]
+  for left in [2, 5, 8] { expect feed(edit strand, 0, left) == some(expected) }
+}
+
 test "after a cut, each reader finishes the chain of the piece that it's on" {
   var front = queue_at([7, 4, 1])
   expect List.filled_by(10, at => at).filter(at => front.can_cut(at)) == [3, 4, 5, 6]
