@@ -15,7 +15,7 @@ fn address_of(strands: Str, title: plan.Title = "Mine") -> Text {
   "/#{link.write(Plan { ..plan_of(strands), title })}"
 }
 
-fn open_with_gpu(address: Str, is_upright: Bool) -> BrowserTab {
+pub fn open_with_gpu(address: Str, is_upright: Bool) -> BrowserTab {
   tab = open_blank_tab(browser: "student")
   tab.add_gpu()
   tab.set_reduced_motion(true)

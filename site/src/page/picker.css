@@ -1,12 +1,19 @@
-.picker { display: grid; gap: 0.35rem; width: 17.5rem; padding: 0.4rem; }
+.picker { display: grid; gap: 0.35rem; width: min(21.5rem, 100vw - 1.5rem); padding: 0.4rem; }
 header, footer { display: flex; align-items: center; justify-content: space-between; }
+footer { flex-wrap: wrap; }
 hgroup { flex: 1; }
 h2 { margin: 0; font-size: 1rem; }
 p { margin: 0; font-size: 0.8rem; }
-.synonym { justify-content: start; gap: 0.7rem; height: auto; padding: 0.15rem 0.6rem; background: #ffffff0d; }
-.synonym:hover { background: #ffffff22; }
+.synonym { justify-content: start; gap: 0.7rem; height: auto; padding: 0.15rem 0.6rem; }
+.synonym, .mutation { background: #ffffff0d; }
+.synonym:hover, .mutation:hover { background: #ffffff22; }
 .synonym[aria-pressed="true"] { box-shadow: inset 0 0 0 1.5px var(--primary); }
 .synonym small { margin-inline-start: auto; font-variant-numeric: tabular-nums; }
+
+.mutations { display: grid; grid-template-columns: repeat(5, minmax(0, 1fr)); gap: 0.2rem; outline: none; }
+.mutations > div { display: grid; gap: 0.2rem; }
+h3 { margin: 0; font-size: min(0.75rem, 3.3vw); text-align: center; }
+.mutation { flex-direction: column; gap: 0; height: auto; padding: 0.1rem 0; font-size: min(0.7rem, 3.1vw); }
 
 .word { display: inline-grid; place-items: center; width: 2.6rem; height: 2.6rem; color: #081225; font-size: 0.7rem; }
 .word-unknown { clip-path: circle(42%); }

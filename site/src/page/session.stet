@@ -20,7 +20,7 @@ pub var is_fast = false
 // The lesson on the fifth tab, which stays there while another is showing.
 pub var own_lesson: Plan? = none
 
-// The word whose synonyms are on offer.
+// The word whose card is open.
 pub var picked: Spot? = none
 
 // Each pick gets a card of its own, which stays as it steps from word to word.
@@ -89,6 +89,14 @@ pub fn swap_word(spot: Spot, word: Word, is_throughout: Bool) {
   }
 
   @picked = none
+}
+
+pub fn mutate(spot: Spot, word: Word) {
+  was = @world.word_at(spot).bead
+  edits.mutate(edit @world, spot, word)
+  @picked = none
+  place = "Word {spot.word + 1} of strand {@world.tracks[spot.track].name}"
+  toasts.show("{place} now means {word.bead.name}, not {was.name}.")
 }
 
 pub fn cut(spot: Spot) {

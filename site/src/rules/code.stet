@@ -36,8 +36,10 @@ pub Word is Json
 
 pub fn Word.spelling(self) -> Text { @name.upper_ascii() }
 
+pub fn Bead.words(self) -> List<Word> { Word.all.filter(word => word.bead == self) }
+
 // The words that mean the same bead, including this one.
-pub fn Word.synonyms(self) -> List<Word> { Word.all.filter(other => other.bead == @bead) }
+pub fn Word.synonyms(self) -> List<Word> { @bead.words() }
 
 // Reads words such as "CUG AGG". It's none if any of them isn't in the code.
 pub fn parse(message: Str) -> List<Word>? {

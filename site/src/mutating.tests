@@ -1,0 +1,223 @@
+// A student mutates a word from its card. edits.tests follows the chains that are then made.
+import shading { vec2 }
+import test_tabs { BrowserTab, css, open_blank_tab, wait }
+import ./app { look, open_page, shows, tap }
+import ./sharing { open_with_gpu }
+import ./teaching { census, rarest_word, read_form, replace_text }
+import ./world { World }
+
+with test_tabs
+
+const glycine_message = "Word 22 of strand A now means glycine, not arginine."
+
+// Opens the card of a word in "One rare word". Words count from 1, as they do on the card.
+fn open_card(tab: BrowserTab, track: Size, word: Size) {
+  tap(tab, World(:rare_word).tracks[track].rope.knots[word - 1])
+}
+
+fn mutate_to(tab: BrowserTab, spelling: Str) {
+  tab.click("Mutate")
+  tab.click(css(".mutation b", text: spelling))
+}
+
+// Each strand's words, as "Make a lesson" shows them.
+fn messages(tab: BrowserTab) -> List<Text> {
+  tab.click("Make a lesson")
+  letters = read_form(tab).strands.map(one => one.letters)
+  tab.click("Cancel")
+  letters
+}
+
+// The words that are offered under a bead's name, and then their numbers of carriers.
+fn offered(tab: BrowserTab, bead: Str) -> Text {
+  column = ".mutations > [aria-label={bead}]"
+  (tab.texts(css("{column} b")) + tab.texts(css("{column} span"))).join(", ")
+}
+
+test "Mutate offers the fifteen words of the other colors, and closing the card changes nothing" {
+  set_time_limit(10m)
+  tab = open_page()
+  open_card(tab, 0, 22)
+  tab.click("Mutate")
+  expect tab.texts(css(".mutations h3"))
+    == ["leucine", "isoleucine", "glycine", "proline", "serine"]
+  expect tab.texts(css(".picker b")).join(" ")
+    == "CUG CUC CUA AUC AUU AUA GGC GGG GGA CCG CCA CCC AGC UCC UCA"
+  expect offered(tab, "glycine") == "GGC, GGG, GGA, 36 carriers, 3 carriers, 1 carrier"
+  expect ["plentiful", "scarce", "rare"].map(
+    shape => tab.texts(css("[aria-label=glycine] .word-{shape}"))
+  ) == [["GGC"], ["GGG"], ["GGA"]]
+
+  if each(false, true) { tab.press("escape") } else { tap(tab, vec2(-15, 0)) }
+  expect not tab.is_visible(css(".picker"))
+  expect rarest_word(tab, "A") == "Word 22 of strand A is AGG"
+  tab.click("Start over")
+  expect tab.count(css(".toast")) == 0
+}
+
+test "the offer follows the card's arrows, and the synonyms come back" {
+  set_time_limit(10m)
+  tab = open_page()
+  open_card(tab, 0, 22)
+  tab.click("Mutate")
+  tab.click("Next word")
+  expect tab.texts(css(".mutations h3"))
+    == ["isoleucine", "glycine", "arginine", "proline", "serine"]
+  expect tab.is_focused("Next word")
+  tab.click("Mutate")
+  expect tab.texts(css(".picker b")) == ["CUG", "CUC", "CUA"]
+  mutate_to(tab, "AGG")
+  expect tab.has_text(css(".toast"), "Word 23 of strand A now means arginine, not leucine.")
+
+  // A new card starts with its synonyms.
+  open_card(tab, 0, 23)
+  expect tab.texts(css(".picker b")) == ["CGU", "CGG", "AGG"]
+}
+
+test "a double click on Mutate doesn't choose the word that appears under the pointer" {
+  set_time_limit(10m)
+  tab = open_page()
+  open_card(tab, 0, 22)
+  tab.double_click("Mutate")
+  expect tab.count(css(".mutation")) == 15 and tab.count(css(".toast")) == 0
+}
+
+test "a paused cell shows a mutation at once, with its readers where they were" {
+  set_time_limit(10m)
+  tab = open_page()
+  open_card(tab, 0, 22)
+  mutate_to(tab, "GGC")
+  expect tab.is_visible(glycine_message) and not tab.is_visible(css(".picker"))
+  expect tab.texts(css(".tag > *")) == ["A", "3/min", "7 stuck", "B", "9/min"]
+
+  // The word has glycine's color, and no star's point.
+  look(tab)
+  lane = World(:rare_word).tracks[0]
+  (knot, up) = (lane.rope.knots[21], lane.rope.up(21))
+  expect shows(tab, knot - up * 0.29, 0x45e3cd)
+  expect not shows(tab, knot + up * 0.52, 0x45e3cd) and not shows(tab, knot + up * 0.52, 0x5aa7ff)
+  for reader in lane.strand.readers[..6] {
+    along = F32(reader.at)
+    expect shows(tab, lane.rope.point(along) + lane.rope.up(along), 0xb03c30)
+  }
+}
+
+test "just one word is mutated, even with Swap all ticked, and it then has its own synonyms" {
+  set_time_limit(10m)
+  tab = open_page()
+  before = messages(tab)
+  open_card(tab, 0, 30)
+  expect tab.is_checked("Swap all 6 on this strand")
+  mutate_to(tab, "CCG")
+  after = messages(tab)
+  expect after == ["{before[0][..116]}CCG", before[1]]
+  expect [2, 8, 11, 17, 23].all(word => after[0].split(' ').list()[word - 1] == "CUG")
+  open_card(tab, 0, 30)
+  expect tab.texts(css(".picker hgroup > *")) == ["CCG means proline", "Word 30 of strand A"]
+  expect tab.texts(css(".synonym b")) == ["CCG", "CCA", "CCC"]
+}
+
+fn expect_b_ending(tab: BrowserTab, ending: Str) {
+  carriers = census(tab)
+  expect messages(tab)[1].ends_with(ending) and carriers.sum() == 240 and carriers[14] == 1
+}
+
+test "a mutation is in a lesson and its link, starting over clears it, and Undo brings it back" {
+  set_time_limit(10m)
+  tab = open_page()
+  open_card(tab, 1, 30)
+  mutate_to(tab, "CCC")
+  expect_b_ending(tab, "CGU CCC")
+  tab.click("Make a lesson")
+  tab.click("Copy link")
+  address = "/#{tab.value("Link").cut('#').1 else ""}"
+  tab.click("Cancel")
+  tab.click("Start over")
+  expect_b_ending(tab, "CGU CUG")
+  tab.click("Undo")
+  expect_b_ending(tab, "CGU CCC")
+
+  student = open_with_gpu(address, is_upright: false)
+  expect_b_ending(student, "CGU CCC")
+  expect messages(student) == messages(tab)
+}
+
+test "in a teacher's running lesson, the offer goes by her numbers, and a loop stays a loop" {
+  set_time_limit(10m)
+  tab = open_page()
+  tab.click("Make a lesson")
+  tab.click("Remove B")
+  replace_text(tab, "Strand A", "CUG".repeat(12))
+  tab.click("A is a loop")
+  tab.type("Readers", "1")
+  tab.type("Carriers for UCA", "20")
+  tab.click("Start")
+  tab.set_frame_rate(15)
+  tab.click("Pause")
+  tab.press_in(css(".tag"), "enter")
+  tab.click("Previous word")
+  tab.click("Mutate")
+  wait(1s)
+  expect offered(tab, "serine") == "AGC, UCC, UCA, 36 carriers, 3 carriers, 20 carriers"
+  tab.click(css(".mutation .word-plentiful", text: "UCA"))
+  expect tab.is_visible("Word 12 of strand A now means serine, not leucine.")
+  tab.click("Make a lesson")
+  expect tab.value("Strand A") == "{"CUG ".repeat(11)}UCA" and tab.is_checked("A is a loop")
+}
+
+test "a word can be mutated by the keyboard alone, starting from its strand's tag" {
+  set_time_limit(10m)
+  tab = open_page()
+  tab.press_in(css(".tag", showing: "A"), "enter")
+  tab.press("tab")
+  expect tab.is_focused("Mutate")
+  for _ in 0..2 { tab.press("enter") }
+  for _ in 0..7 { tab.press("tab") }
+  expect tab.texts(css(".picker :focus b")) == ["GGC"]
+  tab.press("enter")
+  expect tab.is_visible(glycine_message) and not tab.is_visible(css(".picker"))
+  expect messages(tab)[0][84..87] == "GGC"
+}
+
+fn open_phone() -> BrowserTab {
+  tab = open_blank_tab()
+  tab.add_gpu()
+  tab.add_touch_screen()
+  tab.set_reduced_motion(true)
+  tab.set_gpu_drawing(false)
+  tab.resize(390, 760)
+  tab.visit("/")
+  wait(100ms)
+  tab
+}
+
+test "on a phone, all fifteen words are in sight, and a touch chooses one" {
+  set_time_limit(10m)
+  tab = open_phone()
+  tab.tap(css(".tag", showing: "A"))
+  tab.tap("Mutate")
+  wait(100ms)
+  (buttons, captions) =
+    (tab.bounding_boxes(css(".mutation")), tab.bounding_boxes(css(".mutation span")))
+  expect buttons.size == 15 and not tab.overflows_horizontally(css(".picker"))
+  for k, box in buttons {
+    expect 0.0 <= box.x <= 390.0 - box.width and 0.0 <= box.y <= 760.0 - box.height
+    expect box.width >= 44.0 and box.height >= 44.0 and captions[k].width <= box.width
+    expect buttons[..k].all(other => not other.overlaps(box))
+  }
+
+  tab.tap(css(".mutation b", text: "GGC"))
+  expect tab.is_visible(glycine_message) and messages(tab)[0][84..87] == "GGC"
+}
+
+test "a word can be mutated again and again, and back to what it was" {
+  set_time_limit(10m)
+  tab = open_phone()
+  for spelling in ["UCA", "CUA", "CCC", "GGA", "AUA", "AGG"] {
+    tab.tap(css(".tag", showing: "A"))
+    tab.tap("Mutate")
+    tab.tap(css(".mutation b", text: spelling))
+  }
+
+  expect tab.is_visible("Word 22 of strand A now means arginine, not isoleucine.")
+}
