@@ -3,7 +3,7 @@ import shading { vec2 }
 import test_tabs { BrowserTab, css, open_blank_tab, wait }
 import ./app { look, open_page, shows, tap }
 import ./sharing { open_with_gpu }
-import ./teaching { census, rarest_word, read_form, replace_text }
+import ./teaching { census, open_plain, rarest_word, read_form, replace_text }
 import ./world { World }
 
 with test_tabs
@@ -220,4 +220,11 @@ test "a word can be mutated again and again, and back to what it was" {
   }
 
   expect tab.is_visible("Word 22 of strand A now means arginine, not isoleucine.")
+}
+
+test "the help explains mutating" {
+  set_time_limit(3m)
+  tab = open_plain()
+  tab.click("Explain")
+  expect tab.has_text(css("dialog"), "Mutate changes that one word to another color")
 }

@@ -20,6 +20,10 @@ pub view Legend() {
         }
       </div>
     </dd>
+    <dt>"Mutations"</dt>
+    <dd>
+      "On a word's card, Mutate changes that one word to another color, so its strand makes a different chain. Here, the chains that are still growing change too."
+    </dd>
     <dt>"Readers" <small>"ribosomes"</small></dt>
     <dd>
       "They board a strand at its knob, wait at each word for a carrier, and turn red when they're stuck. Between strands they drift in two halves."
