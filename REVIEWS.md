@@ -32,3 +32,43 @@ These look deliberate or aren't ruled out, but could hurt a user. Each was seen.
 - About 700 random clicks, drags and keys in the built site, fast forwarded, with 96 words, 30 readers and 648 carriers. Nothing panicked, and each word still had its 36 carriers. That lesson starts in about a second.
 - Six mutations of one word, two Undos on offer at once, Undo or a link with a card or the form open, Back, Forward, reloading, and links with text added at the end.
 - Shortcut keys inside the form, Unicode spaces and stray marks in messages and numbers, and markup, emoji and Arabic in a title.
+
+## 2027-01-08, again, at 0046f02
+This looked where the review above didn't, and found three more bugs. The code hasn't changed, so that review's two still stand. Each was seen in the built site in Chromium. Touch and turning a phone were emulated, and nothing was tried on a real phone or GPU.
+
+### Bugs, worst first
+**3. A double click on a form's "Remove" deletes two strands.**
+- Input: 1920 by 950, "Rush hour". Choose Make a lesson, and double-click "Remove A", with a tenth of a second between the clicks.
+- Right answer: A goes, and the messages of B and C stay. Nobody asked to remove B.
+- What it did: A and B both went, and only C's message was left. There's no message, and Ctrl+Z doesn't bring a strand back, so one that was typed in the form has to be typed again.
+- With four strands of three words, a double click on "Remove A", B or C took the next one too. So did a double tap at 820 by 1100. Just one strand went at 1280 by 720, 1440 by 800 and 390 by 760.
+
+**4. With Cut or Loop chosen, a double click in a word's card edits another strand.**
+- Input: 1280 by 720, "One rare word" freshly opened, paused or running. Choose Cut, click A's tag, and double-click "Cut before it".
+- Right answer: A is cut into 21 and 9 words, and B is untouched. Both clicks were aimed at A's card.
+- What it did: the second click reached B, which had been hidden behind the card, and cut that too. That left four strands, with no message and no Undo.
+- Paused, a double click on the card's AGG, which should change nothing, cut B into 22 and 8 words. With Loop chosen, either double click made B a loop.
+
+**5. Turning a phone while zoomed in leaves the screen empty.**
+- Input: a touch screen of 390 by 760, "One rare word". Pinch to about 2.5 times, centered on (270, 540), which is near A's star. Then turn it to 760 by 390.
+- Right answer: some of the cell is still in view. No pan or zoom can otherwise leave it.
+- What it did: there was only dark background between the bars, with no strand, tag or explanation. It stayed that way until the view was dragged. Nothing is lost.
+- It's the same with a mouse: at 1280 by 720, scroll right in at (1000, 500), and narrow the window to 640.
+
+**Bug 1 also happens on a small phone held upright,** which the review above didn't see. At 360 by 560, in "One rare word" freshly opened, one tap on B at (129, 300) makes B a loop, with no card and no message. So does a tap at (108, 292) at 320 by 568. Eight taps down the middle of B all opened their cards at 375 by 553, 360 by 640 and 390 by 664.
+
+### For the owner to decide
+These look deliberate or aren't ruled out, but could hurt a user. Each was seen.
+- **On a phone, the count of carriers hides its "In all" column,** though it says that "the last column never changes". At 390 wide the last one in sight is "Empty", which counts something that does change. A sideways swipe shows the rest, but nothing suggests that.
+- **The cell doesn't turn with the phone.** Opened upright and turned to 844 by 340, it's about 130 pixels wide, and its words are too small to read.
+- **Cutting a loop can do something else than the card says, with no message.** "Cut before it" on a loop's word 3 opens it before word 1. Looping A in "One rare word" and cutting before word 23 drops its whole queue. README.md gives both rules.
+- **Strands drift to one side of a cell that's left running.** After an hour in the wide cell, which is 15 minutes of fast forward, they're bunched toward the top left, and Roundabout makes 83 chains in five minutes where it made 99. Looping its A at 30 minutes still kept the most readers, but made no more chains than the others: 30, against 31 and 31.
+- **Escape stops closing a card** after a click on the card's own heading, or on Pause.
+- **A title can be invisible.** A link whose title is one zero-width space is accepted, and gives a fifth tab with no name.
+
+### Tried, and found sound
+- An hour of each built-in lesson in both cells, and 20 minutes each of 24 random lessons, with 1, 2, 5 or 30 readers and 1, 3 or 36 carriers a word. Checked every second, the bodies agreed with the rules, no loop came open, no reader's radius fell below 1.3, and the traffic never stopped.
+- The swaps that "One rare word" and "Rivals" suggest still work after half an hour. Roundabout's loop kept more than its share of readers, whichever strand was looped, at 13 times from 0 to 50 minutes, in both cells.
+- Links with a good checksum and a bad lesson: numbers that are zero, too large or not whole, 17 counts, no strands, and 50,000 nested brackets. Each was refused, as were broken percent signs. Good links open after a query or index.html, and with their = encoded. A refused copy says so, and shows the link.
+- Two Undos with the same wording, Undo among five newer messages, and Undo with the help open.
+- Drags that end on a bar, on a tag or outside the window, double clicks on every built-in tag, a tag's card while its word is zoomed out of sight, and shortcuts with Ctrl or Alt, or in the help and the count.
