@@ -21,7 +21,7 @@ fn mutate_to(tab: BrowserTab, spelling: Str) {
 }
 
 // Each strand's words, as "Make a lesson" shows them.
-fn messages(tab: BrowserTab) -> List<Text> {
+pub fn messages(tab: BrowserTab) -> List<Text> {
   tab.click("Make a lesson")
   letters = read_form(tab).strands.map(one => one.letters)
   tab.click("Cancel")
