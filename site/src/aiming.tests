@@ -1,9 +1,11 @@
 // A tap or a click, single or double, changes only what it was aimed at.
+import random { Rng }
 import shading { Vec2, vec2 }
 import test_tabs { BoundingBox, BrowserTab, css, open_blank_tab, wait }
 import ./motion/cell { Cell }
 import ./mutating { messages }
 import ./page/lens { Bars, Lens }
+import ./track
 import ./world { World }
 
 with test_tabs
@@ -57,7 +59,7 @@ pub fn middle(box: BoundingBox) -> Vec2 {
 }
 
 // Where the words of each strand of "One rare word" are in the window.
-pub fn word_pixels(tab: BrowserTab) -> List<List<Vec2>> {
+fn word_pixels(tab: BrowserTab) -> List<List<Vec2>> {
   [window, top, bottom] = ["canvas", ".top-bar", ".bottom-bar"].map(
     part => tab.bounding_box(css(part))
   ) else panic("three parts were measured")
@@ -65,6 +67,21 @@ pub fn word_pixels(tab: BrowserTab) -> List<List<Vec2>> {
   fitted = Lens.fit(middle(window) * 2.0, home)
     .clear_of(Bars { top: F32(top.height), bottom: F32(bottom.height) }, home)
   World(:rare_word, home).tracks.map(lane => lane.rope.knots.map(knot => fitted.to_pixel(knot)))
+}
+
+// The words that nothing lies over, each with its pixel and what its card should say.
+pub fn uncovered_words(tab: BrowserTab) -> List<(Vec2, Text)> {
+  covers = tab.bounding_boxes(css(".tag, .no-gpu"))
+  var found = List<(Vec2, Text)>()
+  for strand, pixels in word_pixels(tab) {
+    for word, pixel in pixels {
+      point = BoundingBox { x: F64(pixel.x) - 1.0, y: F64(pixel.y) - 1.0, width: 2.0, height: 2.0 }
+      if covers.any(cover => cover.overlaps(point)) { continue }
+      found.push((pixel, "Word {word + 1} of strand {track.name_for(strand)}"))
+    }
+  }
+
+  found
 }
 
 pub fn card_place(tab: BrowserTab) -> Text { tab.texts(css(".picker p")).join("") }
@@ -105,18 +122,14 @@ test "on a small upright phone, a tap on each word that no tag covers opens that
   set_time_limit(20m)
   (width, height) = each((360, 560), (320, 568))
   tab = open_window(width, height, :finger)
-  tags = tab.bounding_boxes(css(".tag"))
-  var opened = 0
-  for word, pixel in word_pixels(tab)[1] {
-    point = BoundingBox { x: F64(pixel.x), y: F64(pixel.y), width: 1.0, height: 1.0 }
-    if tags.any(tag => tag.overlaps(point)) { continue }
+  words = uncovered_words(tab).filter(((_, place)) => place.ends_with("B"))
+  expect words.size >= 25
+  for (pixel, place) in words {
     press(tab, :finger, pixel)
-    expect card_place(tab) == "Word {word + 1} of strand B"
+    expect card_place(tab) == place
     tab.press("escape")
-    opened += 1
   }
 
-  expect opened >= 25
   expect_unedited(tab)
 }
 
@@ -127,4 +140,81 @@ test "a double click in a word's card doesn't cut the strand behind it" {
   tab.click(css(".tag", showing: "A"))
   tab.double_click("Cut before it")
   expect messages(tab).map(letters => letters.split(' ').list().size) == [21, 30, 9]
+}
+
+// Most are about a phone's size, where a card has to lie over the strands. These tests draw their
+// own cases, since one with parameters gets very few runs in Chromium.
+pub fn draw_size(edit rng: Rng) -> (Int, Int) {
+  (short, long) = (rng.between(320, 430), rng.between(440, 940))
+  match rng.below(5) {
+    0 | 1 => (short, long)
+    2 | 3 => (long, short - 40)
+    else => (long * 2, short * 2)
+  }
+}
+
+test "in any window, a single or double press on a word opens its card, and edits nothing" {
+  set_time_limit(20m)
+  (pointer, seed) = (each(Pointer.all), each(0..6))
+  var rng = random.stream(seed, Int(pointer))
+  (width, height) = draw_size(edit rng)
+  tab = open_window(width, height, pointer, has_gpu: false)
+  for (pixel, place) in rng.sample(uncovered_words(tab), 6) {
+    if rng.chance(0.5) { press_twice(tab, pointer, pixel) } else { press(tab, pointer, pixel) }
+    wait(1s)
+    expect card_place(tab) == place and tab.count(css(".synonym")) == 3
+    expect tab.count(css(".picker input:not(:checked)")) == 0
+    tab.press_in("Mutate", "escape")
+  }
+
+  expect_unedited(tab)
+}
+
+// Each of these goes away when it's pressed, and uncovers whatever is behind it.
+type Vanishing = synonym | mutation | cut | make_loop | dismiss | cancel | start | close_help
+
+// Returns the button's target.
+fn bring_up(tab: BrowserTab, button: Vanishing, word: Vec2) -> Text {
+  last_mutation = css(".mutations > :last-child > :last-child")
+  match button {
+    :cancel | :start => tab.press_in("Make a lesson", "enter")
+    :close_help => tab.press("?")
+    else => press(tab, :mouse, word)
+  }
+
+  if button is :mutation | :dismiss { tab.press_in("Mutate", "enter") }
+  if button == :dismiss { tab.press_in(last_mutation, "enter") }
+  match button {
+    :synonym => css(".synonym", showing: "3 carriers")
+    :mutation => last_mutation
+    :cut => "Cut before it"
+    :make_loop => "Make a loop"
+    :dismiss => "Dismiss"
+    :cancel => "Cancel"
+    :start => "Start"
+    :close_help => "Close"
+  }
+}
+
+test "in any window, a double press on a button that goes away does what a single one does" {
+  set_time_limit(20m)
+  (button, pointer) = (each(Vanishing.all), each(Pointer.all))
+  var rng = random.stream(Int(button), Int(pointer))
+  (width, height) = draw_size(edit rng)
+  tab = open_window(width, height, pointer, has_gpu: false)
+  (word, _) = rng.choice(uncovered_words(tab)) else panic("some words are in sight")
+  [once, twice] = [false, true].map(is_double => {
+    tab.visit("/?double={is_double}")
+    aim = bring_up(tab, button, word)
+    tab.focus(aim)
+    wait(1s)
+    pixel = middle(tab.bounding_box(aim))
+    if is_double { press_twice(tab, pointer, pixel) } else { press(tab, pointer, pixel) }
+
+    // The form adds the strands' words to what's showing.
+    tab.press_in("Make a lesson", "enter")
+    tab.screen().lines()[1..].join("\n")
+  }) else panic("there were two tries")
+
+  expect twice == once
 }
