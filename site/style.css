@@ -3,7 +3,14 @@
 
 html, body { margin: 0; height: 100%; overflow: hidden; background: #060a18; }
 main { --popover: #0e1836; --card: #0e1836; }
-canvas { position: fixed; inset: 0; width: 100%; height: 100%; touch-action: none; }
+canvas {
+  position: fixed;
+  inset: 0;
+  width: 100%;
+  height: 100%;
+  touch-action: none;
+  -webkit-tap-highlight-color: transparent;
+}
 canvas:focus-visible { outline: 2px solid var(--primary); outline-offset: -2px; }
 canvas.pointing { cursor: pointer; }
 canvas.dragging { cursor: grabbing; }

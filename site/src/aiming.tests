@@ -29,14 +29,21 @@ pub fn open_window(width: Int, height: Int, pointer: Pointer, has_gpu: Bool = tr
   tab
 }
 
+// A step names an element and a point in it, and can't name one that's behind a dialog.
+fn locate(tab: BrowserTab, pixel: Vec2) -> (Text, F64, F64) {
+  if tab.count(css("dialog")) == 0 { return (css("html"), F64(pixel.x), F64(pixel.y)) }
+  box = tab.bounding_box(css("dialog"))
+  (css("dialog"), F64(pixel.x) - box.x, F64(pixel.y) - box.y)
+}
+
 // Presses whatever is at a pixel of the window.
 pub fn press(tab: BrowserTab, pointer: Pointer, pixel: Vec2) {
-  (x, y) = (F64(pixel.x), F64(pixel.y))
+  (within, x, y) = locate(tab, pixel)
   if pointer == :finger {
-    tab.finger_down(css("html"), x, y)
+    tab.finger_down(within, x, y)
     tab.finger_up()
   } else {
-    tab.point_at(css("html"), x, y)
+    tab.point_at(within, x, y)
     tab.pointer_down()
     tab.pointer_up()
   }
@@ -49,8 +56,9 @@ pub fn press_twice(tab: BrowserTab, pointer: Pointer, pixel: Vec2) {
     press(tab, pointer, pixel)
   } else {
     // Two plain clicks wouldn't be numbered 1 and 2, as a real mouse's are.
-    tab.point_at(css("html"), F64(pixel.x), F64(pixel.y))
-    tab.double_click(css("html"))
+    (within, x, y) = locate(tab, pixel)
+    tab.point_at(within, x, y)
+    tab.double_click(within)
   }
 }
 
@@ -99,6 +107,7 @@ test "on a phone held sideways, a tap on a word opens its card, and a tap in tha
   press(tab, :finger, vec2(340, 272))
   wait(1s)
   expect card_place(tab) == "Word 8 of strand B"
+  tab.press("escape")
   expect messages(tab) == given and given.map(letters => letters.size) == [119, 119]
   expect_unedited(tab)
 

@@ -52,6 +52,7 @@ view Page() {
       if @listener.press(event, controls.commands) is some(order) { controls.obey(order) }
     }
   >
+    // allow(a11y): the keyboard opens the same cards from the strands' tags.
     <canvas
       role="img"
       tabindex="0"
@@ -60,6 +61,7 @@ view Page() {
       on.pointerdown={hand.press(event)}
       on.pointermove={hand.move(event)}
       on.pointerup={hand.lift(event)}
+      on.click={hand.click()}
       on.pointercancel={hand.cancel(event)}
       on.pointerleave={hand.leave()}
       on.wheel.prevent={viewport.follow(gestures.wheel(event, always_zooms: true))}

@@ -18,6 +18,9 @@ var hovering: Vec2? = none
 // Where the pointer went down in the cell, until it has moved far enough to be a drag.
 var pressed_at: Vec2? = none
 
+// Where a tap was lifted, until its click comes.
+var tapped_at: Vec2? = none
+
 pub live focus: Focus = match (session.picked, @hovering) {
   (some(spot), _) => :word(spot)
   (none, some(pixel)) if session.world.grip is none => target(viewport.current.to_cell(pixel))
@@ -46,6 +49,7 @@ fn place_of(event: PointerEvent) -> Vec2 { viewport.current.to_cell(pixel_of(eve
 
 pub fn press(event: PointerEvent) {
   if event.button != 0 { return }
+  @tapped_at = none
   @pointers.press(event)
   @pressed_at = if @pointers.count() == 1 { place_of(event) } else { none }
   session.hold(none)
@@ -68,9 +72,15 @@ pub fn move(event: PointerEvent) {
 }
 
 pub fn lift(event: PointerEvent) {
-  is_tap = @pointers.lift(event)
-  if not is_tap { return session.release() }
-  match target(place_of(event)) {
+  if @pointers.lift(event) { @tapped_at = place_of(event) } else { session.release() }
+}
+
+// A tap only acts when its click comes. Any sooner, and a finger's click would go to the card that
+// had just opened under it. Stet also drops a double click's second half if the first was on
+// another control, and it only does that for clicks.
+pub fn click() {
+  at = @tapped_at.take() else return
+  match target(at) {
     :nothing => session.pick(none)
     :word(spot) => session.pick(spot)
     :gap(spot) => session.cut(spot)
