@@ -227,3 +227,14 @@ test "in any window, a double press on a button that goes away does what a singl
 
   expect twice == once
 }
+
+test "a double click with the scissors opens a loop that's still closing, and cuts no more" {
+  set_time_limit(10m)
+  tab = open_window(1280, 720, :mouse, has_gpu: false)
+  pixel = word_pixels(tab)[1][9]
+  tab.click("Loop")
+  press(tab, :mouse, pixel)
+  tab.click("Cut")
+  press_twice(tab, :mouse, pixel)
+  expect messages(tab).map(letters => letters.size) == [119, 119]
+}
