@@ -205,6 +205,22 @@ fn bring_up(tab: BrowserTab, button: Vanishing, word: Vec2) -> Text {
   }
 }
 
+// `aim` sets up a fresh page, and returns the pixel to press.
+fn expect_twice_as_once(tab: BrowserTab, pointer: Pointer, aim: fn() -> Vec2) {
+  [once, twice] = [false, true].map(is_double => {
+    tab.visit("/?double={is_double}")
+    pixel = aim()
+    wait(1s)
+    if is_double { press_twice(tab, pointer, pixel) } else { press(tab, pointer, pixel) }
+
+    // The form adds the strands' words to what's showing. The first line is the address.
+    tab.press_in("Make a lesson", "enter")
+    tab.screen().lines()[1..].join("\n")
+  }) else panic("there were two tries")
+
+  expect twice == once
+}
+
 test "in any window, a double press on a button that goes away does what a single one does" {
   set_time_limit(20m)
   (button, pointer) = (each(Vanishing.all), each(Pointer.all))
@@ -212,20 +228,11 @@ test "in any window, a double press on a button that goes away does what a singl
   (width, height) = draw_size(edit rng)
   tab = open_window(width, height, pointer, has_gpu: false)
   (word, _) = rng.choice(uncovered_words(tab)) else panic("some words are in sight")
-  [once, twice] = [false, true].map(is_double => {
-    tab.visit("/?double={is_double}")
-    aim = bring_up(tab, button, word)
-    tab.focus(aim)
-    wait(1s)
-    pixel = middle(tab.bounding_box(aim))
-    if is_double { press_twice(tab, pointer, pixel) } else { press(tab, pointer, pixel) }
-
-    // The form adds the strands' words to what's showing.
-    tab.press_in("Make a lesson", "enter")
-    tab.screen().lines()[1..].join("\n")
-  }) else panic("there were two tries")
-
-  expect twice == once
+  expect_twice_as_once(tab, pointer, () => {
+    target = bring_up(tab, button, word)
+    tab.focus(target)
+    middle(tab.bounding_box(target))
+  })
 }
 
 test "a double click with the scissors opens a loop that's still closing, and cuts no more" {
@@ -237,4 +244,22 @@ test "a double click with the scissors opens a loop that's still closing, and cu
   tab.click("Cut")
   press_twice(tab, :mouse, pixel)
   expect messages(tab).map(letters => letters.size) == [119, 119]
+}
+
+test "with Cut or Loop, a double press on a strand or a loop does what a single one does" {
+  set_time_limit(20m)
+  (tool, is_loop, pointer) = (each("Cut", "Loop"), each(false, true), each(Pointer.all))
+  var rng = random.stream(tool.size * 2 + Int(is_loop), Int(pointer))
+  (width, height) = draw_size(edit rng)
+  tab = open_window(width, height, pointer, has_gpu: false)
+  (word, _) = rng.choice(uncovered_words(tab)) else panic("some words are in sight")
+  expect_twice_as_once(tab, pointer, () => {
+    if is_loop {
+      tab.click("Loop")
+      press(tab, pointer, word)
+    }
+
+    tab.click(tool)
+    word
+  })
 }
