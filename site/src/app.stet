@@ -61,7 +61,7 @@ view Page() {
       on.pointerdown={hand.press(event)}
       on.pointermove={hand.move(event)}
       on.pointerup={hand.lift(event)}
-      on.click={hand.click()}
+      on.click={hand.click(event)}
       on.pointercancel={hand.cancel(event)}
       on.pointerleave={hand.leave()}
       on.wheel.prevent={viewport.follow(gestures.wheel(event, always_zooms: true))}

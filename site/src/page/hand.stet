@@ -11,6 +11,7 @@ pub type Tool = swapping | cutting | looping
 
 pub var tool = Tool.swapping
 var pointers = gestures.Pointers.new()
+var taps = gestures.Taps.new()
 
 // The pixel that a mouse is over.
 var hovering: Vec2? = none
@@ -29,6 +30,7 @@ pub live focus: Focus = match (session.picked, @hovering) {
 
 pub fn choose(chosen: Tool) {
   @tool = chosen
+  @taps = gestures.Taps.new()
   session.pick(none)
 }
 
@@ -78,8 +80,13 @@ pub fn lift(event: PointerEvent) {
 // A tap only acts when its click comes. Any sooner, and a finger's click would go to the card that
 // had just opened under it. Stet also drops a double click's second half if the first was on
 // another control, and it only does that for clicks.
-pub fn click() {
+pub fn click(event: PointerEvent) {
   at = @tapped_at.take() else return
+
+  // A double one edits once, since its first half can put other words under the pointer. A mouse
+  // counts its clicks at its owner's pace, but not every browser counts taps.
+  is_repeat = @taps.is_double(event) or event.click_count > 1
+  if is_repeat and @tool != :swapping { return }
   match target(at) {
     :nothing => session.pick(none)
     :word(spot) => session.pick(spot)
