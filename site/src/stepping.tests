@@ -1,6 +1,9 @@
 // A card's arrows and Mutate are pressed again and again, without the pointer moving.
+import random
 import test_tabs { css, wait }
-import ./aiming { Pointer, card_place, expect_unedited, middle, open_window, press }
+import ./aiming {
+  Pointer, card_place, draw_size, expect_unedited, middle, open_window, press, uncovered_words,
+}
 
 with test_tabs
 
@@ -39,5 +42,37 @@ test "pressing Mutate again in the same place brings the synonyms back" {
   press(tab, :mouse, pixel)
   expect tab.texts(css(".picker b")) == ["CGU", "CGG", "AGG"]
   expect tab.texts(css(".picker hgroup > *")) == ["AGG means arginine", "Word 22 of strand A"]
+  expect_unedited(tab)
+}
+
+test "in any window, a card's own buttons hold still, whatever it shows, and edit nothing" {
+  set_time_limit(20m)
+  (pointer, seed) = (each(Pointer.all), each(0..4))
+  var rng = random.stream(seed, Int(pointer))
+
+  // The first is too small for a whole card.
+  (width, height) = if seed == 0 { (667, 260) } else { draw_size(edit rng) }
+  tab = open_window(width, height, pointer, has_gpu: false)
+  (pixel, place) = rng.choice(uncovered_words(tab).filter(((_, said)) => said.ends_with("A")))
+    else panic("some words are in sight")
+  press(tab, pointer, pixel)
+  wait(1s)
+  buttons = css(".picker :is(header, footer) button")
+  boxes = tab.bounding_boxes(buttons)
+  expect boxes.all(box => 0.0 <= box.y <= F64(height) - box.height)
+
+  // That's a press on Previous word, Next word or Mutate, and enough of them to go right round.
+  var presses = List.filled(3, 0) + List.filled(33, 1) + List.filled(6, 2)
+  rng.shuffle(edit presses)
+  var word = (place.split(' ').list()[1].to_int() else panic("it has a number")) - 1
+  var is_mutating = false
+  for button in presses {
+    press(tab, pointer, middle(boxes[button]))
+    if button == 2 { is_mutating = not is_mutating } else { word += button * 2 - 1 }
+    expect card_place(tab) == "Word {word.floor_mod(30) + 1} of strand A"
+    expect tab.count(css(".picker b")) == (if is_mutating { 15 } else { 3 })
+    expect tab.bounding_boxes(buttons) == boxes
+  }
+
   expect_unedited(tab)
 }
