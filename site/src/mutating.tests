@@ -74,12 +74,14 @@ test "the offer follows the card's arrows, and the synonyms come back" {
   expect tab.texts(css(".picker b")) == ["CGU", "CGG", "AGG"]
 }
 
-test "a double click on Mutate doesn't choose the word that appears under the pointer" {
+test "a double click on Mutate presses it twice, and chooses no word" {
   set_time_limit(10m)
   tab = open_page()
   open_card(tab, 0, 22)
   tab.double_click("Mutate")
-  expect tab.count(css(".mutation")) == 15 and tab.count(css(".toast")) == 0
+  expect tab.texts(css(".picker b")) == ["CGU", "CGG", "AGG"] and tab.count(css(".toast")) == 0
+  tab.click("Mutate")
+  expect tab.count(css(".mutation")) == 15
 }
 
 test "a paused cell shows a mutation at once, with its readers where they were" {

@@ -50,9 +50,9 @@ test "in any window, a card's own buttons hold still, whatever it shows, and edi
   (pointer, seed) = (each(Pointer.all), each(0..4))
   var rng = random.stream(seed, Int(pointer))
 
-  // The first is too small for a whole card.
-  (width, height) = if seed == 0 { (667, 260) } else { draw_size(edit rng) }
-  tab = open_window(width, height, pointer, has_gpu: false)
+  // The first is too short for a whole card. In any short one, a notice of no GPU would cover A.
+  (width, height) = if seed == 0 { (667, 240) } else { draw_size(edit rng) }
+  tab = open_window(width, height, pointer, has_gpu: height < 400)
   (pixel, place) = rng.choice(uncovered_words(tab).filter(((_, said)) => said.ends_with("A")))
     else panic("some words are in sight")
   press(tab, pointer, pixel)

@@ -51,20 +51,22 @@ pub view Picker(spot: Spot) {
       if @is_mutating {
         <Mutations from={@word.bead} on.choose={session.mutate(spot, value)}/>
       } else {
-        for synonym in @word.synonyms() {
-          <Synonym
-            word={synonym}
-            aria-pressed={synonym == @word}
-            autofocus={synonym == @word and not @has_stepped}
-            on.click={session.swap_word(spot, synonym, @swaps_throughout)}
-          />
-        }
-        if @repeats > 1 {
-          <label>
-            <input type="checkbox" checked={edit @swaps_throughout}/>
-            "Swap all {@repeats} on this strand"
-          </label>
-        }
+        <div class="synonyms">
+          for synonym in @word.synonyms() {
+            <Synonym
+              word={synonym}
+              aria-pressed={synonym == @word}
+              autofocus={synonym == @word and not @has_stepped}
+              on.click={session.swap_word(spot, synonym, @swaps_throughout)}
+            />
+          }
+          if @repeats > 1 {
+            <label>
+              <input type="checkbox" checked={edit @swaps_throughout}/>
+              "Swap all {@repeats} on this strand"
+            </label>
+          }
+        </div>
       }
       <footer>
         <button
