@@ -11,7 +11,7 @@ import ./world { World }
 
 with test_tabs
 
-fn address_of(strands: Str, title: plan.Title = "Mine") -> Text {
+pub fn address_of(strands: Str, title: plan.Title = "Mine") -> Text {
   "/#{link.write(Plan { ..plan_of(strands), title })}"
 }
 

@@ -1,7 +1,9 @@
 // Undo never loses a written lesson without offering it back.
+import random
 import test_tabs { BrowserTab, css, wait }
 import ./aiming { open_window }
 import ./mutating { messages }
+import ./sharing { address_of }
 import ./teaching { replace_text, shown_lesson }
 
 with test_tabs
@@ -51,4 +53,48 @@ test "a lesson that Undo replaces is offered back even if it wasn't showing" {
   expect fifth_tab(tab) == "Second" and shown_lesson(tab) == "Rivals" and tab.address() == "/"
   tab.click("Second")
   expect messages(tab)[0] == "GGC CUG AGC"
+}
+
+fn count_offers(tab: BrowserTab) -> Int { tab.count(css(".toast"), showing: "Undo") }
+
+test "after any lessons, links, tabs and edits, Undo offers back whatever it takes off the fifth tab" {
+  set_time_limit(20m)
+  var rng = random.new(each(0..3))
+  tab = open_window(1280, 720, :mouse)
+  var replacements = 0
+  for step in 0..30 {
+    // Most cells get an edit, so that there's plenty to undo.
+    if rng.chance(0.6) {
+      tab.press_in(css(".tag", showing: "A"), "enter")
+      tab.press_in(css(".synonym:nth-child(2)"), "enter")
+    }
+
+    (fifth, offers) = (fifth_tab(tab), count_offers(tab))
+    match rng.below(if offers == 0 { 4 } else { 8 }) {
+      0 | 1 => tab.visit(address_of("5", "Link {step}"))
+      2 => {
+        tab.press_in("Make a lesson", "enter")
+        replace_text(tab, "Title", "Form {step}")
+        tab.press_in("Start", "enter")
+      }
+      3 => tab.press_in(css("[role=tab][aria-selected=true]"), "left")
+      else => {
+        tab.press_in(
+          css(".toast:nth-child({rng.between(1, offers)}) button", text: "Undo"),
+          "enter",
+        )
+        if fifth_tab(tab) == fifth { continue }
+        replacements += 1
+
+        // One offer has been taken, and one made.
+        expect count_offers(tab) == offers
+        if rng.chance(0.5) { continue }
+        wait(9s)
+        for key in ["f8", "enter"] { tab.press(key) }
+        expect fifth_tab(tab) == fifth and count_offers(tab) > 0
+      }
+    }
+  }
+
+  expect replacements >= 2
 }
