@@ -1,7 +1,7 @@
 // Undo never loses a written lesson without offering it back.
 import random
 import test_tabs { BrowserTab, css, wait }
-import ./aiming { open_window }
+import ./aiming { Pointer, middle, open_window, press_twice }
 import ./mutating { messages }
 import ./sharing { address_of }
 import ./teaching { replace_text, shown_lesson }
@@ -53,6 +53,13 @@ test "a lesson that Undo replaces is offered back even if it wasn't showing" {
   expect fifth_tab(tab) == "Second" and shown_lesson(tab) == "Rivals" and tab.address() == "/"
   tab.click("Second")
   expect messages(tab)[0] == "GGC CUG AGC"
+}
+
+test "a double press on Undo doesn't take the Undo that appears in its place" {
+  set_time_limit(10m)
+  tab = replace_edited_lesson("First", "Second")
+  press_twice(tab, each(Pointer.all), middle(tab.bounding_box("Undo")))
+  expect shown_lesson(tab) == "First" and tab.has_text(css(".toast"), `"Second" was replaced`)
 }
 
 fn count_offers(tab: BrowserTab) -> Int { tab.count(css(".toast"), showing: "Undo") }

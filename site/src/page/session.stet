@@ -36,8 +36,18 @@ fn cell_for_window() -> Cell {
 
 pub fn start(chosen: Setup) { show(chosen, chosen.begin(cell_for_window())) }
 
-fn show(chosen: Setup, take next: World) {
-  if @lesson.was_edited(@world.tracks) { offer_undo(@lesson, World { ..@world, grip: none }) }
+// `replaced` is a lesson that Undo has just taken off the fifth tab.
+fn show(chosen: Setup, take next: World, replaced: Plan? = none) {
+  var losses = List<Text>()
+  if replaced is some(own) { losses.push("The lesson \"{own.title}\" was replaced.") }
+  if @lesson.was_edited(@world.tracks) {
+    losses.push("Your changes to \"{@lesson.title()}\" were cleared.")
+  }
+
+  if not losses.is_empty() {
+    offer_undo(losses.join(" "), @lesson, World { ..@world, grip: none }, replaced)
+  }
+
   @lesson = chosen
   if chosen is :written(own) { @own_lesson = own }
   @picked = none
@@ -45,12 +55,21 @@ fn show(chosen: Setup, take next: World) {
   address.follow(chosen)
 }
 
-action offer_undo(left: Setup, cleared: World) {
+action offer_undo(said: Text, left: Setup, cleared: World, replaced: Plan?) {
   overlap if running
 
-  if await toasts.show_with_button("Your changes to \"{left.title()}\" were cleared.", "Undo") {
-    show(left, cleared)
+  if await toasts.show_with_button(said, "Undo") { undo(left, cleared, replaced) }
+}
+
+// Goes back to a cell, and puts `restored` back on the fifth tab, even if that wasn't showing.
+fn undo(left: Setup, cleared: World, restored: Plan?) {
+  claim if old @own_lesson is some(lost) and @own_lesson != lost {
+    offer_undo(replaced: some(lost)) called
   }
+
+  fifth: Plan? = if left is :written(own) { own } else { restored else @own_lesson }
+  show(left, cleared, replaced: if fifth == @own_lesson { none } else { @own_lesson })
+  @own_lesson = fifth
 }
 
 pub fn toggle_pause() { @is_paused = not @is_paused }
