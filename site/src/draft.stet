@@ -7,7 +7,8 @@ import ./rules/strand { footprint }
 import ./track { longest_strand, most_strands, shortest_loop }
 import ./world { World }
 
-pub data StrandDraft { letters: Text = "", is_loop: Bool = false }
+// `id` stays with a strand when one above it is removed, which its name doesn't.
+pub data StrandDraft { id: Int = 0, letters: Text = "", is_loop: Bool = false }
 
 // `carriers` has a field for each word, in the order of `Word.all`.
 pub data Draft {
@@ -20,16 +21,22 @@ pub data Draft {
 
 // The cell as it is now, with its strands in the order of their names.
 pub fn Draft.new(title: Str, hint: Str, present: World) -> Draft {
+  lanes = present.tracks.sorted_by(lane => lane.name[..])
   Draft {
     title,
     hint,
-    strands: present.tracks.sorted_by(lane => lane.name[..]).map(lane => StrandDraft {
-      letters: lane.strand.words.map(word => word.spelling()).join(" "),
-      is_loop: lane.strand.is_loop,
+    strands: List.filled_by(lanes.size, id => StrandDraft {
+      id,
+      letters: lanes[id].strand.words.map(word => word.spelling()).join(" "),
+      is_loop: lanes[id].strand.is_loop,
     }),
     readers: "{present.ribosomes.size}",
     carriers: present.stock().counts.map(count => "{count}"),
   }
+}
+
+pub fn Draft.add_strand(edit self) {
+  @strands.push(StrandDraft { id: (@strands.last()?.id else 0) + 1 })
 }
 
 // It's none while there's a mistake.

@@ -41,7 +41,7 @@ pub view LessonForm(on.start: Plan, on.cancel) {
   }
 
   fn add_strand() {
-    @typed.strands.push(StrandDraft {})
+    @typed.add_strand()
     Window.focus("message-{@typed.strands.size - 1}")
   }
 
@@ -66,7 +66,8 @@ pub view LessonForm(on.start: Plan, on.cancel) {
         <p class="muted">
           "Letters are read in threes, and T is read as U. The words are listed under Carriers."
         </p>
-        for index, strand in @typed.strands key index {
+        // Each has a Remove of its own, so Stet drops a double click's second half on the next one's.
+        for index, strand in @typed.strands key strand.id {
           <Strand
             index={index}
             typed={edit @typed.strands[index]}
