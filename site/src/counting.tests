@@ -1,6 +1,6 @@
 // The count of carriers has every column in sight, however narrow the window is.
-import test_tabs { css }
-import ./aiming { open_window }
+import test_tabs { css, wait }
+import ./aiming { Pointer, open_window }
 
 with test_tabs
 
@@ -13,4 +13,19 @@ test "on a phone, the count shows each row as far as In all" {
   expect tab.texts(css("tr", showing: "CUG")) == ["CUG leucine 15 21 36"]
   expect tab.texts(css("tr", showing: "AGG")) == ["AGG arginine 0 1 1"]
   expect tab.bounding_boxes(css("th, td")).all(box => 0.0 <= box.x <= F64(width) - box.width)
+}
+
+test "in any window at least 320 wide, nothing in the count is cut off or needs scrolling sideways" {
+  set_time_limit(10m)
+  tab = open_window(320, 568, each(Pointer.all), has_gpu: false)
+  tab.click("Count the carriers")
+  for width in List.filled_by(30, k => 320 + k * 10) + [701, 844, 1280, 1920] {
+    // A short window adds a scroll bar, and a sorted column has another mark in its heading.
+    tab.resize(width, if width % 20 == 0 { 400 } else { 1000 })
+    if width % 30 == 0 { tab.click(["Word", "Bead", "In all"][width / 30 % 3]) }
+    wait(100ms)
+    expect not tab.overflows_horizontally(css("dialog, .data-table, td, th span"))
+    headings = tab.bounding_boxes(css("th"))
+    expect headings.size == 5 and headings.all(box => 0.0 <= box.x <= F64(width) - box.width)
+  }
 }
