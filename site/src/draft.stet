@@ -8,7 +8,7 @@ import ./track { longest_strand, most_strands, shortest_loop }
 import ./world { World }
 
 // `id` stays with a strand when one above it is removed, which its name doesn't.
-pub data StrandDraft { id: Int = 0, letters: Text = "", is_loop: Bool = false }
+pub data StrandDraft { key id: Int = 0, letters: Text = "", is_loop: Bool = false }
 
 // `carriers` has a field for each word, in the order of `Word.all`.
 pub data Draft {

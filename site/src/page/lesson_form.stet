@@ -67,7 +67,7 @@ pub view LessonForm(on.start: Plan, on.cancel) {
           "Letters are read in threes, and T is read as U. The words are listed under Carriers."
         </p>
         // Each has a Remove of its own, so Stet drops a double click's second half on the next one's.
-        for index, strand in @typed.strands key strand.id {
+        for index, strand in @typed.strands {
           <Strand
             index={index}
             typed={edit @typed.strands[index]}
