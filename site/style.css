@@ -45,3 +45,9 @@ dialog.form-dialog { display: flex; flex-direction: column; width: 40rem; }
   .top-bar h1 { font-size: 1rem; }
   .hint { font-size: 0.8rem; line-height: 1.3; }
 }
+
+/* The count of carriers needs all of a narrow window to show its five columns. */
+@media (max-width: 440px) {
+  dialog.sheet { width: 100%; max-width: none; padding-inline: 0.9rem; }
+  dialog.sheet :is(th, td) { padding-inline: 0.15rem; font-size: 0.8rem; }
+}

@@ -66,18 +66,15 @@ fn census_row(word: Word) -> CensusRow {
 
 pub view Census() {
   live columns = [
-    data_table.column("word", "Word", width: 64),
-    data_table.column("bead", "Bead", width: 92),
-    data_table.column("loaded", "Loaded", sortable: false, width: 72, numeric: true),
-    data_table.column("empty", "Empty", sortable: false, width: 72, numeric: true),
-    data_table.column("total", "In all", width: 72, numeric: true),
+    data_table.column("word", "Word"),
+    data_table.column("bead", "Bead"),
+    data_table.column("loaded", "Loaded", sortable: false, numeric: true),
+    data_table.column("empty", "Empty", sortable: false, numeric: true),
+    data_table.column("total", "In all", numeric: true),
   ]
-  live census = data_table.table(
-    Word.all.map(word => census_row(word)),
-    row => row.word,
-    @columns,
-    is_paged: false,
-  )
+
+  // The rows all fit on a first page, where columns are only as wide as their contents.
+  live census = data_table.table(Word.all.map(word => census_row(word)), row => row.word, @columns)
 
   <p class="muted">"Carriers are emptied and reloaded, but the last column never changes."</p>
   <data_table.Table table={@census} label="Carriers" cards={false}/>
