@@ -1,4 +1,5 @@
 # Reviews
+Each review is as it was written. Bugs 1 to 4 have since been fixed, and so have the Undo that lost a lesson and the count's hidden column. Bug 5 is still open.
 
 ## 2027-01-08, at bc9ccec
 Two bugs, both in a word's card. Each was seen in a test's tab, and again in the built site in Chromium. Touch was emulated, and nothing was tried on a real phone or GPU.
