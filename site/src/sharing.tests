@@ -100,6 +100,10 @@ test "a link starts its lesson in a page that's already open, and Undo brings ba
     tab.click("Undo")
     expect shown_lesson(tab) == "First" and tab.address() == first
     expect rarest_word(tab, "A") == "Word 1 of strand A is CUA"
+
+    // Only a different lesson is offered back.
+    expect tab.is_visible("Undo") == (title == "Second")
+    if title == "Second" { tab.click("Dismiss") }
     swap_rarest(tab, "A", "CUG")
   }
 }
