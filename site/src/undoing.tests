@@ -62,6 +62,15 @@ test "a double press on Undo doesn't take the Undo that appears in its place" {
   expect shown_lesson(tab) == "First" and tab.has_text(css(".toast"), `"Second" was replaced`)
 }
 
+test "on a phone, the widest title leaves Undo in sight" {
+  set_time_limit(10m)
+  tab = replace_edited_lesson("First", "W".repeat(40))
+  tab.resize(320, 568)
+  tab.click("Undo")
+  box = tab.bounding_box("Undo")
+  expect 0.0 <= box.x <= 320.0 - box.width and not tab.overflows_horizontally(css(".toast"))
+}
+
 fn count_offers(tab: BrowserTab) -> Int { tab.count(css(".toast"), showing: "Undo") }
 
 test "after any lessons, links, tabs and edits, Undo offers back whatever it takes off the fifth tab" {
