@@ -14,7 +14,8 @@ canvas {
 canvas:focus-visible { outline: 2px solid var(--primary); outline-offset: -2px; }
 canvas.pointing { cursor: pointer; }
 canvas.dragging { cursor: grabbing; }
-.toasts { --toasts-inset: auto 1rem 4rem auto; }
+.toasts { --toasts-inset: auto 1rem 4rem auto; overflow-wrap: anywhere; }
+.toast button { flex: none; }
 dialog::backdrop { background: #060a1855; }
 dialog td { height: auto; padding-block: 0.35rem; }
 dialog.form-dialog { display: flex; flex-direction: column; width: 40rem; }
