@@ -66,7 +66,8 @@ pub view LessonForm(on.start: Plan, on.cancel) {
         <p class="muted">
           "Letters are read in threes, and T is read as U. The words are listed under Carriers."
         </p>
-        // Each has a Remove of its own, so Stet drops a double click's second half on the next one's.
+        // Each has a Remove of its own, so Stet drops a double click's second half on the next
+        // one's.
         for index, strand in @typed.strands {
           <Strand
             index={index}
