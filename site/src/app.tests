@@ -1,71 +1,21 @@
 // These open the page with a GPU. The world is the same on every run, so a test makes a twin of it
 // to learn where each thing should be, and then looks for it in the picture.
 import shading { Vec2, vec2 }
-import test_tabs { BrowserTab, TestColor, css, open_blank_tab, wait }
-import ./drawing/ink
+import test_tabs { BrowserTab, css, wait }
 import ./edits
-import ./motion/cell { Cell }
 import ./motion/tail { Link }
-import ./page/lens { Lens }
-import ./rules/code { Bead }
+import ./page_tests/helpers {
+  bead_shows, expect_tags_apart, fitted, look, open_page, point_at, shows, tap, word_at,
+}
 import ./world { Spot, World }
 
 with test_tabs
-
-const fitted: Lens = Lens.fit(vec2(800, 560), Cell {})
-
-// The page starts paused for someone who has asked for less motion.
-pub fn open_page() -> BrowserTab {
-  tab = open_blank_tab()
-  tab.add_gpu()
-  tab.set_reduced_motion(true)
-  tab.resize(800, 560)
-  tab.set_gpu_drawing(false)
-  tab.visit("/")
-  wait(50ms)
-  tab
-}
-
-// Drawing is slow without a real GPU, so it's only turned on for the frames that a test looks at.
-pub fn look(tab: BrowserTab) {
-  tab.set_gpu_drawing(true)
-  wait(35ms)
-  tab.set_gpu_drawing(false)
-}
-
-fn point_at(tab: BrowserTab, at: Vec2) {
-  pixel = fitted.to_pixel(at).to_f64()
-  tab.point_at(css("canvas"), pixel.x, pixel.y)
-}
-
-pub fn tap(tab: BrowserTab, at: Vec2) {
-  point_at(tab, at)
-  tab.pointer_down()
-  tab.pointer_up()
-  wait(50ms)
-}
 
 fn drag(tab: BrowserTab, from: Vec2, to: Vec2) {
   point_at(tab, from)
   tab.pointer_down()
   point_at(tab, to)
   tab.pointer_up()
-}
-
-fn color_at(tab: BrowserTab, at: Vec2) -> TestColor {
-  pixel = fitted.to_pixel(at).to_f64()
-  tab.color_at(css("canvas"), pixel.x, pixel.y)
-}
-
-// The most that any channel is off by.
-fn difference(seen: TestColor, hex: Int) -> Int {
-  (red, green, blue) = (seen.r - (hex >> 16), seen.g - ((hex >> 8) & 255), seen.b - (hex & 255))
-  max(red.abs(), max(green.abs(), blue.abs()))
-}
-
-// Whether the picture has about this color at a place in the cell.
-pub fn shows(tab: BrowserTab, at: Vec2, hex: Int) -> Bool {
-  difference(color_at(tab, at), hex) <= 40
 }
 
 test "each word is drawn at its knot, in the color of its bead" {
@@ -204,15 +154,6 @@ test "a card opens in the same place and with the same focus, whatever card was 
     tab.press("escape")
     expect not tab.is_visible(css(".picker"))
   }
-}
-
-// Which word of which strand is at a place, as its card says.
-fn word_at(tab: BrowserTab, at: Vec2) -> Text {
-  tab.click("Swap")
-  tap(tab, at)
-  said = tab.texts(css(".picker p")).join("")
-  tab.press("escape")
-  said
 }
 
 test "the scissors show where they'll cut, cut there, and say why when they can't" {
@@ -441,13 +382,6 @@ test "the census counts each word's carriers, and the help explains them" {
   expect tab.has_text(css("dialog"), "swims to the wheel of its color")
 }
 
-// A bead is tinted by its glint and its neighbors' glow, so this asks which bead it's most like.
-fn bead_shows(tab: BrowserTab, link: Link) -> Bool {
-  seen = color_at(tab, link.at)
-  likeliest = Bead.all.min_by(bead => difference(seen, ink.bead_hex(bead)))
-  likeliest == link.bead and difference(seen, ink.bead_hex(link.bead)) <= 60
-}
-
 test "readers are drawn on their words, red in the jam and blue in free traffic" {
   set_time_limit(3m)
   tab = open_page()
@@ -533,17 +467,6 @@ test "on a phone the cell stands on its end, and the controls fit" {
   for label in ["Rush hour", "Loop", "Explain"] {
     box = tab.bounding_box(label)
     expect box.x + box.width <= 390.0 and box.y + box.height <= 800.0
-  }
-}
-
-pub fn expect_tags_apart(tab: BrowserTab, count: Size) {
-  boxes = tab.bounding_boxes(css(".tag"))
-  expect boxes.size == count
-  for later, box in boxes {
-    for other in boxes[..later] {
-      is_beside = box.x >= other.x + other.width or other.x >= box.x + box.width
-      expect is_beside or box.y >= other.y + other.height or other.y >= box.y + box.height
-    }
   }
 }
 

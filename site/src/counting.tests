@@ -1,13 +1,13 @@
 // The count of carriers has every column in sight, however narrow the window is.
 import test_tabs { css, wait }
-import ./aiming { Pointer, open_window }
+import ./page_tests/helpers { Pointer, open_page }
 
 with test_tabs
 
 test "on a phone, the count shows each row as far as In all" {
   set_time_limit(10m)
   (width, height) = each((390, 760), (320, 568))
-  tab = open_window(width, height, :finger, has_gpu: false)
+  tab = open_page(size: (width, height), pointer: :finger, has_gpu: false)
   tab.tap("Count the carriers")
   expect tab.texts(css("th")) == ["Word", "Bead", "Loaded", "Empty", "In all"]
   expect tab.texts(css("tr", showing: "CUG")) == ["CUG leucine 15 21 36"]
@@ -17,7 +17,7 @@ test "on a phone, the count shows each row as far as In all" {
 
 test "in any window at least 320 wide, nothing in the count is cut off or needs scrolling sideways" {
   set_time_limit(10m)
-  tab = open_window(320, 568, each(Pointer.all), has_gpu: false)
+  tab = open_page(size: (320, 568), pointer: each(Pointer.all), has_gpu: false)
   tab.click("Count the carriers")
   for width in List.filled_by(30, k => 320 + k * 10) + [701, 844, 1280, 1920] {
     // A short window adds a scroll bar, and a sorted column has another mark in its heading.

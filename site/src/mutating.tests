@@ -1,9 +1,9 @@
 // A student mutates a word from its card. edits.tests follows the chains that are then made.
 import shading { vec2 }
-import test_tabs { BrowserTab, css, open_blank_tab, wait }
-import ./app { look, open_page, shows, tap }
-import ./sharing { open_with_gpu }
-import ./teaching { census, open_plain, rarest_word, read_form, replace_text }
+import test_tabs { BrowserTab, css, wait }
+import ./page_tests/helpers {
+  census, look, messages, mutate_to, open_page, rarest_word, replace_text, shows, tap,
+}
 import ./world { World }
 
 with test_tabs
@@ -13,19 +13,6 @@ const glycine_message = "Word 22 of strand A now means glycine, not arginine."
 // Opens the card of a word in "One rare word". Words count from 1, as they do on the card.
 fn open_card(tab: BrowserTab, track: Size, word: Size) {
   tap(tab, World(:rare_word).tracks[track].rope.knots[word - 1])
-}
-
-fn mutate_to(tab: BrowserTab, spelling: Str) {
-  tab.click("Mutate")
-  tab.click(css(".mutation b", text: spelling))
-}
-
-// Each strand's words, as "Make a lesson" shows them.
-pub fn messages(tab: BrowserTab) -> List<Text> {
-  tab.click("Make a lesson")
-  letters = read_form(tab).strands.map(one => one.letters)
-  tab.click("Cancel")
-  letters
 }
 
 // The words that are offered under a bead's name, and then their numbers of carriers.
@@ -139,7 +126,7 @@ test "a mutation is in a lesson and its link, starting over clears it, and Undo 
   tab.click("Undo")
   expect_b_ending(tab, "CGU CCC")
 
-  student = open_with_gpu(address, is_upright: false)
+  student = open_page(address: address, browser: "student")
   expect_b_ending(student, "CGU CCC")
   expect messages(student) == messages(tab)
 }
@@ -181,21 +168,9 @@ test "a word can be mutated by the keyboard alone, starting from its strand's ta
   expect messages(tab)[0][84..87] == "GGC"
 }
 
-fn open_phone() -> BrowserTab {
-  tab = open_blank_tab()
-  tab.add_gpu()
-  tab.add_touch_screen()
-  tab.set_reduced_motion(true)
-  tab.set_gpu_drawing(false)
-  tab.resize(390, 760)
-  tab.visit("/")
-  wait(100ms)
-  tab
-}
-
 test "on a phone, all fifteen words are in sight, and a touch chooses one" {
   set_time_limit(10m)
-  tab = open_phone()
+  tab = open_page(size: (390, 760), pointer: :finger)
   tab.tap(css(".tag", showing: "A"))
   tab.tap("Mutate")
   wait(100ms)
@@ -214,7 +189,7 @@ test "on a phone, all fifteen words are in sight, and a touch chooses one" {
 
 test "a word can be mutated again and again, and back to what it was" {
   set_time_limit(10m)
-  tab = open_phone()
+  tab = open_page(size: (390, 760), pointer: :finger)
   for spelling in ["UCA", "CUA", "CCC", "GGA", "AUA", "AGG"] {
     tab.tap(css(".tag", showing: "A"))
     tab.tap("Mutate")
@@ -226,7 +201,7 @@ test "a word can be mutated again and again, and back to what it was" {
 
 test "the help explains mutating" {
   set_time_limit(3m)
-  tab = open_plain()
+  tab = open_page(has_gpu: false, is_paused: false)
   tab.click("Explain")
   expect tab.has_text(css("dialog"), "Mutate changes that one word to another color")
 }

@@ -1,9 +1,9 @@
 // A press on the form's Remove, single or double, removes one strand.
 import random
 import test_tabs { wait }
-import ./aiming { Pointer, draw_size, middle, open_window, press, press_twice }
-import ./sharing { address_of }
-import ./teaching { read_form }
+import ./page_tests/helpers {
+  Pointer, address_of, draw_size, middle, open_page, press, press_twice, read_form,
+}
 import ./track
 
 with test_tabs
@@ -11,7 +11,7 @@ with test_tabs
 test "a double click on Remove takes one strand, and a click a second later takes another" {
   set_time_limit(10m)
   pointer = each(Pointer.all)
-  tab = open_window(1920, 950, pointer, has_gpu: false)
+  tab = open_page(size: (1920, 950), pointer: pointer, has_gpu: false)
   tab.click("Rush hour")
   tab.click("Make a lesson")
   press_twice(tab, pointer, middle(tab.bounding_box("Remove A")))
@@ -25,8 +25,7 @@ test "in any window, a double press on any strand's Remove leaves the rest of th
   set_time_limit(20m)
   (pointer, seed) = (each(Pointer.all), each(0..3))
   var rng = random.stream(seed, Int(pointer))
-  (width, height) = draw_size(edit rng)
-  tab = open_window(width, height, pointer, has_gpu: false)
+  tab = open_page(size: draw_size(edit rng), pointer: pointer, has_gpu: false)
 
   // They're short enough to take the same room, so the next one's button takes a removed one's
   // place.

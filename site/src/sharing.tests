@@ -1,30 +1,15 @@
 // A lesson is handed out as a link, and opened from one.
 import json
-import test_tabs { BrowserTab, css, open_blank_tab, wait }
-import ./app { expect_tags_apart, open_page, tap }
+import test_tabs { BrowserTab, css, wait }
 import ./link { sealed }
-import ./plan { Plan, plan_of }
-import ./teaching {
-  census, open_plain, rarest_word, read_form, replace_text, shown_lesson, swap_rarest,
+import ./page_tests/helpers {
+  address_of, census, expect_tags_apart, open_page, rarest_word, read_form, replace_text,
+  shown_lesson, swap_rarest, tap,
 }
+import ./plan { plan_of }
 import ./world { World }
 
 with test_tabs
-
-pub fn address_of(strands: Str, title: plan.Title = "Mine") -> Text {
-  "/#{link.write(Plan { ..plan_of(strands), title })}"
-}
-
-pub fn open_with_gpu(address: Str, is_upright: Bool) -> BrowserTab {
-  tab = open_blank_tab(browser: "student")
-  tab.add_gpu()
-  tab.set_reduced_motion(true)
-  tab.set_gpu_drawing(false)
-  if is_upright { tab.resize(390, 800) } else { tab.resize(800, 560) }
-  tab.visit(address)
-  wait(100ms)
-  tab
-}
 
 test "an edited cell goes by its link to a fresh upright window, and a reload starts it again" {
   set_time_limit(10m)
@@ -51,7 +36,7 @@ test "an edited cell goes by its link to a fresh upright window, and a reload st
   expect not teacher.is_visible("Link")
 
   address = "/#{url.cut('#').1 else ""}"
-  student = open_with_gpu(address, is_upright: true)
+  student = open_page(address: address, size: (390, 800), browser: "student")
   expect shown_lesson(student) == "Gène <b>&#% 🧬" and student.count(css("[role=tab]")) == 5
   expect student.count(css("[role=tab] b")) == 0 and student.texts(css(".hint")).join("") == ""
 
@@ -69,7 +54,7 @@ test "an edited cell goes by its link to a fresh upright window, and a reload st
 
 test "the address has the lesson as written while its tab is showing, and none on another" {
   set_time_limit(10m)
-  tab = open_plain("/?class=7")
+  tab = open_page(address: "/?class=7", has_gpu: false, is_paused: false)
   tab.click("Make a lesson")
   tab.type("Title", "Mine")
   tab.click("Copy link")
@@ -89,7 +74,7 @@ test "the address has the lesson as written while its tab is showing, and none o
 test "a link starts its lesson in a page that's already open, and Undo brings back the edits" {
   set_time_limit(10m)
   (first, second) = (address_of("5", "First"), address_of("6 7", "Second"))
-  tab = open_with_gpu(first, is_upright: false)
+  tab = open_page(address: first)
   for (opened, title) in [(second, "Second"), (first, "First")] {
     swap_rarest(tab, "A", "CUA")
     tab.click("Make a lesson")
@@ -110,7 +95,7 @@ test "a link starts its lesson in a page that's already open, and Undo brings ba
 
 test "Back leaves a link's lesson, and Forward starts it again" {
   set_time_limit(10m)
-  tab = open_plain()
+  tab = open_page(has_gpu: false, is_paused: false)
   tab.visit(address_of("5"))
   tab.back()
   expect shown_lesson(tab) == "One rare word" and tab.address() == "/"
@@ -127,7 +112,7 @@ test "a bad link opens the first lesson and says so, in a new page or an open on
   set_time_limit(10m)
   good = address_of("(12)")
   as_json = json.encode(plan_of("(12)"))
-  tab = open_plain(good[..good.size - 1])
+  tab = open_page(address: good[..good.size - 1], has_gpu: false, is_paused: false)
   expect_refusal(tab)
   expect tab.count(css("[role=tab]")) == 4
   for bad in [
@@ -147,7 +132,7 @@ test "a bad link opens the first lesson and says so, in a new page or an open on
 
 test "in the fullest lessons, no tag covers another" {
   set_time_limit(10m)
-  tab = open_with_gpu("/", is_upright: each(false, true))
+  tab = open_page(size: each((800, 560), (390, 800)))
   tab.set_frame_rate(15)
   tab.click("Fast forward")
   for (strands, count) in [("(12) ".repeat(8).trim(), 8), ("(48) (48)", 2), ("(48) 48", 2)] {

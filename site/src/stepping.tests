@@ -1,8 +1,8 @@
 // A card's arrows and Mutate are pressed again and again, without the pointer moving.
 import random
 import test_tabs { css, wait }
-import ./aiming {
-  Pointer, card_place, draw_size, expect_unedited, middle, open_window, press, uncovered_words,
+import ./page_tests/helpers {
+  Pointer, card_place, draw_size, expect_unedited, middle, open_page, press, uncovered_words,
 }
 
 with test_tabs
@@ -11,7 +11,7 @@ test "pressing an arrow in one place goes all the way round a strand, and edits 
   set_time_limit(20m)
   (width, height, pointer) =
     each((1280, 720, Pointer.mouse), (390, 760, Pointer.finger), (844, 390, Pointer.finger))
-  tab = open_window(width, height, pointer)
+  tab = open_page(size: (width, height), pointer: pointer)
   tab.press_in("One rare word", "end")
   press(tab, pointer, middle(tab.bounding_box(css(".tag", showing: "C"))))
   expect card_place(tab) == "Word 14 of strand C"
@@ -33,7 +33,7 @@ test "pressing an arrow in one place goes all the way round a strand, and edits 
 
 test "pressing Mutate again in the same place brings the synonyms back" {
   set_time_limit(10m)
-  tab = open_window(1280, 720, :mouse)
+  tab = open_page(size: (1280, 720))
   tab.click(css(".tag", showing: "A"))
   pixel = middle(tab.bounding_box("Mutate"))
   press(tab, :mouse, pixel)
@@ -52,7 +52,7 @@ test "in any window, a card's own buttons hold still, whatever it shows, and edi
 
   // The first is too short for a whole card. In any short one, a notice of no GPU would cover A.
   (width, height) = if seed == 0 { (667, 240) } else { draw_size(edit rng) }
-  tab = open_window(width, height, pointer, has_gpu: height < 400)
+  tab = open_page(size: (width, height), pointer: pointer, has_gpu: height < 400)
   (pixel, place) = rng.choice(uncovered_words(tab).filter(((_, said)) => said.ends_with("A")))
     else panic("some words are in sight")
   press(tab, pointer, pixel)

@@ -1,64 +1,14 @@
 // A teacher writes a lesson in the page's form, and starts it.
-import test_tabs { BrowserTab, css, open_blank_tab, wait }
-import ./app { expect_tags_apart, look, open_page, shows }
-import ./draft { Draft, strand_of }
-import ./rules/code { Word }
-import ./world { World }
-import ./track
+import test_tabs { css, wait }
+import ./draft { strand_of }
 import ./lessons
+import ./page_tests/helpers {
+  census, expect_tags_apart, look, open_page, rarest_word, read_form, replace_text, shown_lesson,
+  shows, swap_rarest,
+}
+import ./world { World }
 
 with test_tabs
-
-// Without a GPU there are no tags and the cell stands still, but the bars and dialogs all work.
-pub fn open_plain(address: Str = "/") -> BrowserTab {
-  tab = open_blank_tab()
-  tab.visit(address)
-  tab
-}
-
-pub fn shown_lesson(tab: BrowserTab) -> Text {
-  tab.texts(css("[role=tab][aria-selected=true]")).join("")
-}
-
-// What's in every field of the open form.
-pub fn read_form(tab: BrowserTab) -> Draft {
-  Draft {
-    title: tab.value("Title"),
-    hint: tab.value("Hint"),
-    strands: List.filled_by(tab.count(css(".strand")), k => draft.StrandDraft {
-      letters: tab.value("Strand {track.name_for(k)}"),
-      is_loop: tab.is_checked("{track.name_for(k)} is a loop"),
-    }),
-    readers: tab.value("Readers"),
-    carriers: Word.all.map(word => tab.value("Carriers for {word.spelling()}")),
-  }
-}
-
-// The census's last column, in the order of `Word.all`.
-pub fn census(tab: BrowserTab) -> List<Int> {
-  tab.click("Count the carriers")
-  totals = tab.texts(css("tbody tr > :nth-child(5)")).filter_map(total => total.to_int())
-  tab.click("Close")
-  totals
-}
-
-pub fn replace_text(tab: BrowserTab, field: Str, text: Str) {
-  tab.type(field, "")
-  tab.paste(field, text)
-}
-
-// Swaps a strand's rarest word.
-pub fn swap_rarest(tab: BrowserTab, strand: Str, spelling: Str) {
-  tab.click(css(".tag b", text: strand))
-  tab.click(css(".synonym b", text: spelling))
-}
-
-pub fn rarest_word(tab: BrowserTab, strand: Str) -> Text {
-  tab.click(css(".tag b", text: strand))
-  said = tab.texts(css(".picker hgroup > *"))
-  tab.press("escape")
-  "{said[1]} is {said[0][..3]}"
-}
 
 test "the form is filled in from the cell, and neither typing nor Cancel touches that" {
   set_time_limit(10m)
@@ -164,7 +114,7 @@ test "starting over returns to the lesson as written, and Undo to the edits and 
 
 test "a mistake is explained beside its field, stays as it was typed, and stops the lesson" {
   set_time_limit(10m)
-  tab = open_plain()
+  tab = open_page(has_gpu: false, is_paused: false)
   tab.click("Make a lesson")
   for (field, typed, explanation) in [
     ("Strand B", "CUG AUG GGC", "Word 2, AUG, isn't one of this cell's words."),
@@ -192,7 +142,7 @@ test "a mistake is explained beside its field, stays as it was typed, and stops 
 
 test "strands are added up to eight and removed down to one, from the keyboard" {
   set_time_limit(10m)
-  tab = open_plain()
+  tab = open_page(has_gpu: false, is_paused: false)
   tab.click("Make a lesson")
   for name in ["C", "D", "E", "F", "G", "H"] {
     tab.press_in("Add a strand", "enter")
@@ -211,13 +161,7 @@ test "strands are added up to eight and removed down to one, from the keyboard" 
 
 test "on a phone the form fits and works by touch, and the longest title and hint hide no strand" {
   set_time_limit(10m)
-  tab = open_blank_tab()
-  tab.add_gpu()
-  tab.add_touch_screen()
-  tab.set_reduced_motion(true)
-  tab.set_gpu_drawing(false)
-  tab.resize(360, 700)
-  tab.visit("/")
+  tab = open_page(size: (360, 700), pointer: :finger)
   tab.tap("Make a lesson")
   replace_text(tab, "Title", "The longest title that a lesson may have")
   replace_text(tab, "Hint", "w".repeat(200))

@@ -1,10 +1,9 @@
 // Undo never loses a written lesson without offering it back.
 import random
 import test_tabs { BrowserTab, css, wait }
-import ./aiming { Pointer, middle, open_window, press_twice }
-import ./mutating { messages }
-import ./sharing { address_of }
-import ./teaching { replace_text, shown_lesson }
+import ./page_tests/helpers {
+  Pointer, address_of, messages, middle, open_page, press_twice, replace_text, shown_lesson,
+}
 
 with test_tabs
 
@@ -19,7 +18,7 @@ fn fifth_tab(tab: BrowserTab) -> Text { tab.texts(css("[role=tab]"))[4..].join("
 
 // Starts a lesson, mutates its first word to CCG, and starts another in its place.
 fn replace_edited_lesson(first: Str, second: Str) -> BrowserTab {
-  tab = open_window(1280, 720, :mouse)
+  tab = open_page(size: (1280, 720))
   start_lesson(tab, first, "AUC AUC AUC")
   tab.click(css(".tag", showing: "A"))
   tab.click("Mutate")
@@ -76,7 +75,8 @@ fn count_offers(tab: BrowserTab) -> Int { tab.count(css(".toast"), showing: "Und
 test "after any lessons, links, tabs and edits, Undo offers back whatever it takes off the fifth tab" {
   set_time_limit(20m)
   var rng = random.new(each(0..3))
-  tab = open_window(1280, 720, :mouse)
+  tab = open_page(size: (1280, 720))
+  tab.set_frame_rate(5)
   var replacements = 0
   for step in 0..30 {
     // Most cells get an edit, so that there's plenty to undo.
