@@ -1,7 +1,8 @@
 // The shape that a strand takes in the water, as a rope with a knot at each word.
 import math { tau }
-import shading { Vec2, direction, mix, vec2 }
+import shading { Vec2, direction, vec2 }
 import ./cell { Cell, step_toward, tick }
+import ./closing { Closing }
 
 // Ropes keep this far apart, which leaves room for the readers on both.
 pub const clearance: F32 = 4.4
@@ -19,16 +20,6 @@ const yielding_speed: F32 = 3
 // what's in its way and squeeze its readers.
 const curling_speed: F32 = 4.5
 
-// A ring that's still open after this many seconds is short of room, and its neighbors move off.
-const patience: F32 = 3
-
-// After this many it's wedged or tangled, and gets rougher with them.
-const last_resort: F32 = 6
-
-// After this many its neighbors have nowhere to go. It curls harder, and turns its ends away from
-// the membrane.
-const stalemate: F32 = 8
-
 // `winding` is 1 if the readers ride on the left of the way that they're going, and -1 if on the
 // right. A ring winds so that they're on its outside. A new ring's ends are only linked once it
 // has curled up enough for them to meet, with no other rope inside it.
@@ -37,7 +28,7 @@ pub type Rope {
   pub readonly is_ring: Bool = false,
   pub readonly is_linked: Bool = false,
   pub readonly winding: F32 = 1,
-  waited: F32 = 0,           // Seconds that it has been closing for.
+  closing: Closing = Closing(),
   is_blocked: Bool = false,  // Whether another rope has been found inside it since its last step.
 }
 
@@ -124,7 +115,7 @@ fn Rope.surrounds(self, at: Vec2) -> Bool {
 pub fn Rope.step(edit self, home: Cell, time: F32) {
   for edit knot in @knots { knot += cell.current(knot, time) * tick }
   if @is_ring { @round_out() }
-  if @is_blocked or @waited > stalemate { @face_along(home) }
+  if @is_blocked or @closing.is_stalled() { @face_along(home) }
   @avoid_itself()
   for _ in 0..3 {
     @smooth()
@@ -132,7 +123,7 @@ pub fn Rope.step(edit self, home: Cell, time: F32) {
   }
 
   for edit knot in @knots { knot = home.confine(knot, margin) }
-  @waited = if @is_closing() { @waited + tick } else { 0 }
+  @closing.step(@is_closing())
   @is_blocked = false
 }
 
@@ -148,8 +139,7 @@ pub fn Rope.pull(edit self, held: Size, goal: Vec2, home: Cell, effort: F32 = 1)
 // Shares out each bend with the knots on either side of it. A ring has a natural curve, or
 // this would straighten its ends and keep them from meeting.
 fn Rope.smooth(edit self) {
-  // A closing ring stiffens, to push others aside. If it did so at once, its ends would flick.
-  stiffness = mix(0.06, 0.15, min(@waited * 2, 1))
+  stiffness = @closing.stiffness()
   bends = if @is_linked { @knots.size } else { @knots.size - 2 }
   for before in 0..bends {
     (middle, after) = ((before + 1) % @knots.size, (before + 2) % @knots.size)
@@ -193,7 +183,7 @@ fn Rope.round_out(edit self) {
     fit += vec2(arc[k].dot(knot - center), arc[k].cross(knot - center))
   }
 
-  urge = (1 + (@waited - stalemate) / 2).clamp(1, 3)
+  urge = @closing.urge()
   for k in 0..@knots.size {
     goal = center + (arc[k] - middle).rotate(fit.normalize_or_zero())
     nearer = @knots[k].mix(goal, 0.06 * urge)
@@ -216,9 +206,10 @@ fn Rope.choose_winding(edit self, is_folded: Bool) {
 }
 
 // Pushes apart any knots of the two ropes that are too near. That would lock a ring to a rope that
-// lies across it, so as a last resort those are left to slide off each other.
+// lies across it, so once the ring is wedged those are left to slide off each other.
 pub fn Rope.avoid(edit self, edit other: Rope) {
-  if max(@waited, other.waited) > last_resort and @is_within(other, 0.8) { return }
+  is_wedged = @closing.is_wedged() or other.closing.is_wedged()
+  if is_wedged and @is_within(other, 0.8) { return }
   for edit ours in @knots {
     for edit theirs in other.knots { push_apart(edit ours, edit theirs, clearance) }
   }
@@ -276,7 +267,8 @@ fn Rope.let_out(edit self, edit other: Rope, home: Cell) -> Bool {
 }
 
 fn Rope.crowds(self, other: Rope) -> Bool {
-  if max(@waited, other.waited) > patience and @is_within(other, clearance + 0.6) { return true }
+  is_short_of_room = @closing.is_short_of_room() or other.closing.is_short_of_room()
+  if is_short_of_room and @is_within(other, clearance + 0.6) { return true }
   both_radii = F32(@knots.size + other.knots.size) / tau
   @is_ring and other.is_ring and (other.center() - @center()).length() < both_radii + clearance
 }
@@ -287,17 +279,17 @@ fn Rope.is_within(self, other: Rope, reach: F32) -> Bool {
 
 // The other rope glides this way, and this one the opposite way.
 fn Rope.part_from(edit self, edit other: Rope, way: Vec2, home: Cell) {
-  haste = (max(@waited, other.waited) / last_resort).clamp(1, 2)
+  haste = max(@closing.haste(), other.closing.haste())
   slide = way * (yielding_speed * haste * tick)
   @glide(slide * -1.0, home)
   other.glide(slide, home)
 }
 
 // A closing ring isn't driven end first into the membrane, where the end would hook backward and
-// squeeze its readers.
+// squeeze its readers, unless it's wedged.
 fn Rope.glide(edit self, wanted: Vec2, home: Cell) {
   var slide = wanted
-  if @is_closing() and @waited <= last_resort {
+  if @is_closing() and not @closing.is_wedged() {
     for end in [@knots[0], @end()] {
       slide = home.confine(end + slide, margin) - home.confine(end, margin)
     }
