@@ -20,6 +20,27 @@ const yielding_speed: F32 = 3
 // what's in its way and squeeze its readers.
 const curling_speed: F32 = 4.5
 
+// A ring's ends link when they're this near, which is a little over the length of a link.
+const linking_gap: F32 = 1.5
+
+// At each step, a ring's knots go this share of the way to their places on an arc.
+const rounding_share: F32 = 0.06
+
+// The share of a circle that the arc turns through, for a ring whose ends touch, and how much less
+// that is for one that lies straight. The first is over 1, so that the arc is already a whole
+// circle before the ends have met.
+const turn_when_shut: F32 = 1.2
+const turn_lost_when_straight: F32 = 0.9
+
+// A ring with a rope inside it curls no further than this, which leaves a mouth to get out by.
+const turn_when_blocked: F32 = 0.7
+
+// Knots are a unit apart, so two ropes that come this near are lying across each other.
+const crossing_reach: F32 = 0.8
+
+// A neighbor that's this near is all but pressing on a ring.
+const crowding_reach: F32 = clearance + 0.6
+
 // `winding` is 1 if the readers ride on the left of the way that they're going, and -1 if on the
 // right. A ring winds so that they're on its outside. A new ring's ends are only linked once it
 // has curled up enough for them to meet, with no other rope inside it.
@@ -166,50 +187,11 @@ fn Rope.restore_length(edit self) {
   }
 }
 
-// Moves each knot toward its place on an arc, which is turned to lie as the rope does. The arc
-// stays just a little more curled than the rope, until it's a circle. Aiming for the circle at once
-// would leave the ends trailing, and hooked outward.
-fn Rope.round_out(edit self) {
-  (length, center, gap) = (F32(@knots.size), @center(), @gap())
-  @is_linked = (@is_linked or gap < 1.5) and not @is_blocked
-  @choose_winding(is_folded: gap < length / 2)
-
-  fullest_turn: F32 = if @is_blocked { 0.7 } else { 1 }
-  radius = length / tau / min(1.2 - min(gap / length, 1) * 0.9, fullest_turn)
-  arc = List.filled_by(@knots.size, k => direction(@winding * F32(k) / radius) * radius)
-  middle = average(arc)
-  var fit = Vec2.zero()
-  for k, knot in @knots {
-    fit += vec2(arc[k].dot(knot - center), arc[k].cross(knot - center))
-  }
-
-  urge = @closing.urge()
-  for k in 0..@knots.size {
-    goal = center + (arc[k] - middle).rotate(fit.normalize_or_zero())
-    nearer = @knots[k].mix(goal, 0.06 * urge)
-    @knots[k] = if @is_linked {
-      nearer
-    } else {
-      step_toward(@knots[k], nearer, curling_speed * urge)
-    }
-  }
-}
-
-// A rope that's already well curled closes the way that it's going. So does one that's folded, as
-// it can't turn inside out. Any other arches its back.
-fn Rope.choose_winding(edit self, is_folded: Bool) {
-  var area: F32 = 0
-  for k, knot in @knots { area += knot.cross(@knots[(k + 1) % @knots.size]) / 2 }
-
-  circle_area = F32(@knots.size * @knots.size) / (2 * tau)
-  if is_folded or area.abs() > circle_area * 0.5 { @winding = F32(1).copysign(area) }
-}
-
 // Pushes apart any knots of the two ropes that are too near. That would lock a ring to a rope that
 // lies across it, so once the ring is wedged those are left to slide off each other.
 pub fn Rope.avoid(edit self, edit other: Rope) {
   is_wedged = @closing.is_wedged() or other.closing.is_wedged()
-  if is_wedged and @is_within(other, 0.8) { return }
+  if is_wedged and @is_within(other, crossing_reach) { return }
   for edit ours in @knots {
     for edit theirs in other.knots { push_apart(edit ours, edit theirs, clearance) }
   }
@@ -231,6 +213,60 @@ fn push_apart(edit one: Vec2, edit other: Vec2, room: F32) {
   push = apart.normalize_or_zero() * min((room - apart.length()) * 0.4, 0.2)
   one -= push
   other += push
+}
+
+// ## Curling into a ring
+
+fn Rope.round_out(edit self) {
+  gap = @gap()
+  @is_linked = (@is_linked or gap < linking_gap) and not @is_blocked
+  @choose_winding(is_folded: gap < F32(@knots.size) / 2)
+  @curl_toward(@fitted_arc(@arc_turn(gap)))
+}
+
+// A rope that's already well curled closes the way that it's going. So does one that's folded, as
+// it can't turn inside out. Any other arches its back.
+fn Rope.choose_winding(edit self, is_folded: Bool) {
+  var area: F32 = 0
+  for k, knot in @knots { area += knot.cross(@knots[(k + 1) % @knots.size]) / 2 }
+
+  circle_area = F32(@knots.size * @knots.size) / (2 * tau)
+  if is_folded or area.abs() > circle_area * 0.5 { @winding = F32(1).copysign(area) }
+}
+
+// The share of a circle to aim for. That's just a little more curled than the rope, until it's a
+// whole circle. Aiming for the circle at once would leave the ends trailing, and hooked outward.
+fn Rope.arc_turn(self, gap: F32) -> F32 {
+  straightness = min(gap / F32(@knots.size), 1)
+  fullest = if @is_blocked { turn_when_blocked } else { 1 }
+  min(turn_when_shut - straightness * turn_lost_when_straight, fullest)
+}
+
+// A place for each knot on an arc of this share of a circle, which is turned to lie as the rope
+// does.
+fn Rope.fitted_arc(self, turn: F32) -> List<Vec2> {
+  (center, radius) = (@center(), F32(@knots.size) / tau / turn)
+  var arc = List.filled_by(@knots.size, k => direction(@winding * F32(k) / radius) * radius)
+  var fit = Vec2.zero()
+  for k, knot in @knots {
+    fit += vec2(arc[k].dot(knot - center), arc[k].cross(knot - center))
+  }
+
+  (middle, rotation) = (average(arc), fit.normalize_or_zero())
+  for edit place in arc { place = center + (place - middle).rotate(rotation) }
+  arc
+}
+
+fn Rope.curl_toward(edit self, places: [Vec2]) {
+  urge = @closing.urge()
+  for k, place in places {
+    nearer = @knots[k].mix(place, rounding_share * urge)
+    @knots[k] = if @is_linked {
+      nearer
+    } else {
+      step_toward(@knots[k], nearer, curling_speed * urge)
+    }
+  }
 }
 
 // ## Making room for a ring
@@ -268,7 +304,7 @@ fn Rope.let_out(edit self, edit other: Rope, home: Cell) -> Bool {
 
 fn Rope.crowds(self, other: Rope) -> Bool {
   is_short_of_room = @closing.is_short_of_room() or other.closing.is_short_of_room()
-  if is_short_of_room and @is_within(other, clearance + 0.6) { return true }
+  if is_short_of_room and @is_within(other, crowding_reach) { return true }
   both_radii = F32(@knots.size + other.knots.size) / tau
   @is_ring and other.is_ring and (other.center() - @center()).length() < both_radii + clearance
 }
