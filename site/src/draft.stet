@@ -3,8 +3,7 @@ import unicode
 import ./plan { Hint, Message, Plan, ReaderCount, Title }
 import ./rules/code { Word }
 import ./rules/stock { CarrierCount, Stock }
-import ./rules/strand { footprint }
-import ./track { longest_strand, most_strands, shortest_loop }
+import ./track { fewest_words, longest_strand }
 import ./world { World }
 
 // `id` stays with a strand when one above it is removed, which its name doesn't.
@@ -43,8 +42,8 @@ pub fn Draft.add_strand(edit self) {
 pub fn Draft.to_plan(self) -> Plan? {
   messages = @messages()
   counts = @carriers.filter_map(typed => carrier_count(typed))
-  if messages.size < @strands.size or not 1 <= messages.size <= most_strands { return none }
-  if plan.words_in(messages) > plan.most_words or counts.size < @carriers.size { return none }
+  if messages.size < @strands.size or counts.size < @carriers.size { return none }
+  if not plan.fit_a_lesson(messages) { return none }
 
   Plan {
     title: try Title.of(@title),
@@ -84,8 +83,7 @@ fn read_words(typed: Str) -> List<Word> {
 
 pub fn StrandDraft.message(self) -> Message? {
   words = read_words(@letters) catch Misspelling(_) { return none }
-  shortest = if @is_loop { shortest_loop } else { footprint }
-  if shortest <= words.size <= longest_strand { Message { words, is_loop: @is_loop } } else { none }
+  if plan.fits_a_strand(words, @is_loop) { Message { words, is_loop: @is_loop } } else { none }
 }
 
 // Those that have no mistake of their own.
@@ -106,13 +104,15 @@ fn length_mistake(field: Str, typed: Str, most: Int) -> Text? {
 }
 
 pub fn Draft.readers_mistake(self) -> Text? {
-  if reader_count(@readers) is none { "Give a whole number from 1 to 30." } else { none }
+  if reader_count(@readers) is none { number_mistake(plan.most_readers) } else { none }
 }
 
 pub fn Draft.carriers_mistake(self, word: Word) -> Text? {
   if carrier_count(@carriers[Int(word)]) is not none { return none }
-  "Give a whole number from 1 to 36."
+  number_mistake(stock.most_carriers)
 }
+
+fn number_mistake(most: Int) -> Text { "Give a whole number from 1 to {most}." }
 
 // Too many words in all is explained at every strand, since shortening any of them would help.
 pub fn Draft.strand_mistake(self, typed: StrandDraft) -> Text? {
@@ -125,11 +125,10 @@ pub fn Draft.strand_mistake(self, typed: StrandDraft) -> Text? {
     }
   }
 
-  (length, total) = (words.size, plan.words_in(@messages()))
-  if typed.is_loop and length < shortest_loop {
-    "A loop needs at least {shortest_loop} words, and this has {length}."
-  } else if length < footprint {
-    "A strand needs at least {footprint} words, and this has {length}."
+  (length, fewest, total) = (words.size, fewest_words(typed.is_loop), plan.words_in(@messages()))
+  if length < fewest {
+    kind = if typed.is_loop { "loop" } else { "strand" }
+    "A {kind} needs at least {fewest} words, and this has {length}."
   } else if length > longest_strand {
     "A strand has at most {longest_strand} words, and this has {length}."
   } else if total > plan.most_words {

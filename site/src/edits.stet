@@ -12,7 +12,7 @@ pub table Refusal | reason: Str {
   near_an_end     | "That's too near the end. Each piece needs three words, to hold a reader."
   crowded         | "The cell only has room for eight strands. Join two of them first."
   short_loop      | "A strand needs twelve words to bend into a loop."
-  too_long        | "The cell only has room for a strand of 48 words."
+  too_long        | "The cell only has room for a strand of {longest_strand} words."
 }
 
 // ## Swapping

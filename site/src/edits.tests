@@ -76,6 +76,7 @@ test "a strand can have 48 words but not 49, and a loop 12 but not 11" {
   var world = World(:rare_word)
   cut(edit world, Spot { track: 1, word: 19 })
   expect join(edit world, 0, 1) fails Refusal.too_long
+  expect Refusal.too_long.reason == "The cell only has room for a strand of 48 words."
   expect join(edit world, 2, 2) fails Refusal.short_loop
   cut(edit world, Spot { track: 0, word: 18 })
   join(edit world, 3, 3)

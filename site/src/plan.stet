@@ -6,19 +6,19 @@ import ./motion/packing { Need }
 import ./motion/rope { Rope }
 import ./rules/code { Word }
 import ./rules/stock { Stock }
-import ./rules/strand { Strand, footprint }
-import ./track { Track, longest_strand, most_strands, shortest_loop }
+import ./rules/strand { Strand }
+import ./track { Track, fewest_words, longest_strand, most_strands }
 
 pub const longest_title = 40
 pub const longest_hint = 200
 pub const most_words = 96
+pub const most_readers = 30
 
 pub type Title = Text where it.char_count() <= longest_title and not is_all_spaces(it)
 pub type Hint = Text where it.char_count() <= longest_hint
-pub type ReaderCount = Int where 1 <= it <= 30
+pub type ReaderCount = Int where 1 <= it <= most_readers
 
-pub data Message is Json { words: List<Word>, is_loop: Bool }
-  where (if is_loop { shortest_loop } else { footprint }) <= words.size <= longest_strand
+pub data Message is Json { words: List<Word>, is_loop: Bool } where fits_a_strand(words, is_loop)
 
 pub data Plan is Json {
   title: Title,
@@ -26,7 +26,16 @@ pub data Plan is Json {
   messages: List<Message>,
   readers: ReaderCount,
   stock: Stock,
-} where 1 <= messages.size <= most_strands and words_in(messages) <= most_words
+} where fit_a_lesson(messages)
+
+// A record has no `of`, so the form asks these two before it makes a Message or a Plan.
+pub fn fits_a_strand(words: [Word], is_loop: Bool) -> Bool {
+  fewest_words(is_loop) <= words.size <= longest_strand
+}
+
+pub fn fit_a_lesson(messages: [Message]) -> Bool {
+  1 <= messages.size <= most_strands and words_in(messages) <= most_words
+}
 
 // The limits again, as README.md gives them, so that a slip in one of the code's constants shows.
 pub proof fn every_lesson_is_within_the_limits(lesson: Plan, word: Word) {

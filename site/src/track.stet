@@ -3,12 +3,19 @@ import ./motion/rope { Rope, clearance }
 import ./rules/strand { Strand, footprint }
 import ./tally { Tally }
 
-// These limits come from the room that there is in the cell, and not from the rules.
+// These limits come from the room that there is in the cell, and not from the rules. Some messages
+// spell them out, as "eight" or "twelve": those of `edits.Refusal`, and one in
+// page/lesson_form.stet.
 pub const most_strands = 8
 pub const longest_strand = 48
 
-// A strand with fewer words can't bend far enough.
+// A strand has to hold a reader, and a loop with fewer words can't bend far enough.
+const shortest_strand = footprint
 pub const shortest_loop = 12
+
+pub fn fewest_words(is_loop: Bool) -> Int {
+  if is_loop { shortest_loop } else { shortest_strand }
+}
 
 // The rope has a knot for each of the strand's words.
 pub data Track { name: Text, strand: Strand, rope: Rope, tally: Tally = Tally() }

@@ -2,7 +2,9 @@
 import json { Json }
 import ./code { Word }
 
-pub type CarrierCount = Int where 1 <= it <= 36
+pub const most_carriers = 36
+
+pub type CarrierCount = Int where 1 <= it <= most_carriers
 
 // A word's shape shows this: a square, a hexagon or a star.
 pub type Supply = plentiful | scarce | rare
