@@ -2,8 +2,8 @@
 import shading { Vec2 }
 import ./edits
 import ./lessons { Lesson }
-import ./motion/cell { Cell, step_toward, ticks_a_second }
-import ./world { Grip, Spot, World }
+import ./motion/cell { either_cell, step_toward, ticks_a_second }
+import ./world { Grip, Spot, World, end_of }
 
 // Where the knob is drawn, a word's length before the strand's start.
 fn knob(world: World, track: Size) -> Vec2 {
@@ -13,7 +13,7 @@ fn knob(world: World, track: Size) -> Vec2 {
 
 // Takes one strand by its end, and moves the pointer till it's on another's knob.
 fn drag_to_knob(edit world: World, front: Size, back: Size, speed: F32) -> Grip {
-  spot = Spot { track: front, word: world.tracks[front].strand.words.size - 1 }
+  spot = end_of(world, front)
   var held = Grip { spot, goal: world.position(spot) }
   for _ in 0..20 * ticks_a_second {
     aim = knob(world, back)
@@ -51,7 +51,7 @@ fn wait_for_offer(edit world: World, held: Grip, back: Size) -> Bool {
 
 test "a join that's offered with the pointer on the knob stays on offer for long enough to drop" {
   set_time_limit(10m)
-  home = Cell { is_upright: each(false, true) }
+  home = either_cell()
   speed: F32 = each(6, 20)
   var offers = 0
   for lesson in Lesson.all {

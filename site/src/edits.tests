@@ -1,26 +1,22 @@
 import shading { Vec2, vec2 }
 import ./draft { Draft, StrandDraft, draft_of }
 import ./lessons { Lesson }
-import ./motion/cell { Cell, tick, ticks_a_second }
+import ./motion/cell { either_cell, ticks_a_second }
 import ./rules/code { Bead }
-import ./tally { Tally }
-import ./world { expect_agreement, step_and_check }
+import ./rules/strand { positions }
+import ./world {
+  clear_tallies, coming_for, count_chains, expect_agreement, expect_whole_readers_apart, new_chains,
+  step_and_check,
+}
 
 const rare_spot = Spot { track: 0, word: 21 }
 
-// How many chains each strand finishes in the next two minutes.
-fn output(edit world: World) -> List<Int> {
-  for edit lane in world.tracks { lane.tally = Tally() }
-  world.run(120)
-  world.tracks.map(lane => lane.tally.total)
-}
-
 test "a plentiful synonym dissolves the jam, and the chains come out the same" {
-  var world = World(:rare_word, Cell { is_upright: each(false, true) })
+  var world = World(:rare_word, either_cell())
   words = copy world.tracks[0].strand.words
-  before = output(edit world)[0]
+  before = count_chains(edit world, 120)[0]
   swap_word(edit world, rare_spot, :cgu)
-  expect output(edit world)[0] >= 2 * before
+  expect count_chains(edit world, 120)[0] >= 2 * before
   expect world.curls.all(finished => code.matches(finished.beads, words))
 }
 
@@ -86,19 +82,14 @@ test "a strand can have 48 words but not 49, and a loop 12 but not 11" {
     == [(48, false), (12, true)]
 }
 
-// Each reader's id, and the position of the word that it's on.
-fn seats(lane: Track) -> List<(Int, Int)> {
-  lane.strand.readers.map(reader => (Int(reader.id), Int(reader.at)))
-}
-
 test "when a loop is cut, the readers beyond the cut carry on, and the others let go" {
   var world = World(:rare_word)
   join(edit world, 0, 0)
-  before = seats(world.tracks[0])
+  before = positions(world.tracks[0].strand)
   cut(edit world, Spot { track: 0, word: 12 })
   beyond = before.filter(((_, at)) => at >= 12)
   expect 0 < beyond.size < before.size
-  expect seats(world.tracks[0]) == beyond.map(((id, at)) => (id, at - 12))
+  expect positions(world.tracks[0].strand) == beyond.map(((id, at)) => (id, at - 12))
   for (id, at) in before { expect world.ribosomes[id].is_reading() == (at >= 12) }
   expect world.crumbs.size == before.sum(((_, at)) => min(at, 12))
 }
@@ -117,10 +108,7 @@ test "when the words move along a rope, no whole reader is left where another ha
   var world = World(:rare_word)
   join(edit world, 0, 0)
   cut(edit world, Spot { track: 0, word: each(11, 12, 13) })
-  whole = world.ribosomes.filter(body => body.assembled > 0.5)
-  for later, body in whole {
-    expect whole[..later].all(other => (other.at - body.at).length() > 1.9)
-  }
+  expect_whole_readers_apart(world)
 }
 
 test "a cut within two words of a loop's join just undoes the join" {
@@ -130,7 +118,7 @@ test "a cut within two words of a loop's join just undoes the join" {
   (word, start) = each((0, 0), (2, 0), (3, 3), (27, 27), (28, 0), (29, 0))
   cut(edit world, Spot { track: 0, word })
   expect world.tracks[0].strand.words == before.strand.words[start..] + before.strand.words[..start]
-  expect start > 0 or seats(world.tracks[0]) == seats(before)
+  expect start > 0 or positions(world.tracks[0].strand) == positions(before.strand)
 }
 
 test "a strand keeps its name and its count of chains through a cut, a join and a loop" {
@@ -171,9 +159,7 @@ fn chains_made(edit world: World, seconds: Int) -> List<List<Bead>> {
   var made = List<List<Bead>>()
   for _ in 0..seconds * ticks_a_second {
     world.step()
-    for finished in world.curls {
-      if finished.age < 1.5 * tick { made.push(finished.beads) }
-    }
+    made.extend(new_chains(world))
   }
 
   made
@@ -181,12 +167,12 @@ fn chains_made(edit world: World, seconds: Int) -> List<List<Bead>> {
 
 test "with its rare word mutated, A keeps up with B, and their chains differ in bead 22 alone" {
   set_time_limit(5m)
-  var world = World(:rare_word, Cell { is_upright: each(false, true) })
-  before = seats(world.tracks[0])
+  var world = World(:rare_word, either_cell())
+  before = positions(world.tracks[0].strand)
   mutate(edit world, rare_spot, :ggc)
-  expect before.size == 8 and seats(world.tracks[0]) == before
+  expect before.size == 8 and positions(world.tracks[0].strand) == before
 
-  for edit lane in world.tracks { lane.tally = Tally() }
+  clear_tallies(edit world)
   made = chains_made(edit world, 300)
   (ours, theirs) = (world.tracks[0].tally.total, world.tracks[1].tally.total)
   expect ours * 4 >= theirs * 3 > 0
@@ -210,25 +196,13 @@ test "a reader that's waiting at a mutated word sends the old carrier away, and 
   expect world.swarm.free_carriers(:gga).is_empty() and world.swarm.free_carriers(:agg).size == 1
 }
 
-// The kinds of the carriers that are on their way to a reader.
-fn coming_for(world: World, reader: Size) -> List<Word> {
-  var kinds = List<Word>()
-  for id, swimmer in world.swarm.swimmers {
-    if swimmer.errand is :delivering(call) and call.reader == reader {
-      kinds.push(world.swarm.fleet.carriers[id].kind)
-    }
-  }
-
-  kinds
-}
-
 test "growing chains show a mutation at once and finish with it, and curls stay as they are" {
   set_time_limit(5m)
   var world = World(:rare_word)
   if each(false, true) { join(edit world, 1, 1) }
   before = copy world
   mutate(edit world, Spot { track: 1, word: 0 }, :agc)
-  expect seats(world.tracks[1]) == seats(before.tracks[1])
+  expect positions(world.tracks[1].strand) == positions(before.tracks[1].strand)
   expect world.curls.size == 4 and world.curls.all(finished => finished.beads[0] == :glycine)
 
   leaders = world.tracks.map(lane => world.ribosomes[lane.strand.readers[0].id])
@@ -260,10 +234,10 @@ test "a loop of leucines stays closed when its last word is mutated, and each ch
 test "a queue that reaches back across a loop's join keeps its places" {
   var world = lone_loop("CUG AGG {"CUG".repeat(10)}", readers: 2)
   world.run(2)
-  before = seats(world.tracks[0])
+  before = positions(world.tracks[0].strand)
   expect before.map(((_, at)) => at) == [10, 1]
   mutate(edit world, Spot { track: 0, word: 1 }, :uca)
-  expect seats(world.tracks[0]) == before
+  expect positions(world.tracks[0].strand) == before
   made = chains_made(edit world, 20)
   expect made.size >= 2 and made.all(chain => chain[1] == :serine)
 }

@@ -1,24 +1,19 @@
 // Each lesson has to do what its hint promises.
 import ./edits
-import ./motion/cell { Cell }
+import ./motion/cell { Cell, either_cell }
 import ./rules/code { Word }
-import ./tally { Tally }
-import ./world { Spot, World }
+import ./world { Spot, World, count_chains }
 
 // How many chains each strand finishes in three minutes, once the traffic has settled.
-fn output(edit world: World) -> List<Int> {
+fn settled_output(edit world: World) -> List<Int> {
   world.run(60)
-  for edit lane in world.tracks { lane.tally = Tally() }
-  world.run(180)
-  world.tracks.map(lane => lane.tally.total)
+  count_chains(edit world, 180)
 }
-
-fn either_cell() -> Cell { Cell { is_upright: each(false, true) } }
 
 fn rivals_with(word: Word, home: Cell) -> List<Int> {
   var world = World(:rivals, home)
   edits.swap_throughout(edit world, Spot { track: 0, word: 13 }, word)
-  output(edit world)
+  settled_output(edit world)
 }
 
 test "a scarce synonym helps A at its rival's cost, and a plentiful one frees both" {
@@ -33,7 +28,7 @@ test "a scarce synonym helps A at its rival's cost, and a plentiful one frees bo
 test "when readers are few, a loop outdoes its rivals without starving them" {
   var world = World(:roundabout)
   edits.join(edit world, 1, 1)
-  [first, looped, last] = output(edit world) else panic("there are three strands")
+  [first, looped, last] = settled_output(edit world) else panic("there are three strands")
   expect looped * 3 > max(first, last) * 4 and min(first, last) >= 10
 }
 
@@ -71,7 +66,7 @@ test "with no loop, the strands share the readers evenly, and none has more than
 test "at rush hour, plentiful words more than double the output" {
   set_time_limit(5m)
   var world = World(:rush_hour, either_cell())
-  before = output(edit world).sum()
+  before = settled_output(edit world).sum()
   for index in 0..3 {
     for word in 0..world.tracks[index].strand.words.size {
       spot = Spot { track: index, word }
@@ -79,5 +74,5 @@ test "at rush hour, plentiful words more than double the output" {
     }
   }
 
-  expect output(edit world).sum() > 2 * before
+  expect settled_output(edit world).sum() > 2 * before
 }

@@ -3,7 +3,7 @@ import random { Rng }
 import shading { Vec2, direction }
 import ./edits
 import ./lessons { Lesson }
-import ./motion/cell { Cell, angle_between, ticks_a_second }
+import ./motion/cell { Cell, angle_between, either_cell, ticks_a_second }
 import ./motion/ribosome { full_radius, middle_height }
 import ./motion/rope { Rope }
 import ./plan { plan_of }
@@ -69,7 +69,7 @@ fn play(lesson: Lesson, home: Cell, moves: Str, pause: Int = 2) -> World {
 
 test "a loop beside a cut strand closes, however long after the cut it's made" {
   set_time_limit(5m)
-  home = Cell { is_upright: each(false, true) }
+  home = either_cell()
   var world = play(:rush_hour, home, "B10 A", pause: each(3, 1, 5, 10, 20))
   world.run(20)
   expect describe(world) == "A(24) B9 C24 D19"
@@ -83,7 +83,7 @@ test "loops close after several cuts and loops" {
     (Lesson.rare_word, "A23 B B4 B B7 A", "A(22) B30 C8"),
     (Lesson.roundabout, "C C10 C16 B A", "A(21) B(21) C15 D6"),
   )
-  var world = play(lesson, Cell { is_upright: each(false, true) }, moves)
+  var world = play(lesson, either_cell(), moves)
   world.run(18)  // A loop may have been made one move before the last.
   expect describe(world) == expected
 }
@@ -110,7 +110,7 @@ test "readers are only squeezed a little, and none is lost, while loops make roo
     (Lesson.rush_hour, "A15 C C5 B"),
     (Lesson.rare_word, "B A"),
   )
-  var world = play(lesson, Cell { is_upright: each(false, true) }, moves)
+  var world = play(lesson, either_cell(), moves)
   for _ in 0..10 * ticks_a_second {
     before = world.tracks.map(lane => lane.strand.readers.size + lane.tally.total)
     world.step()
@@ -161,7 +161,7 @@ fn expect_closing(edit world: World) -> ignorable Strain {
 
 test "any loop glides shut after any one cut, with room for its readers" {
   set_time_limit(10m)
-  home = Cell { is_upright: each(false, true) }
+  home = either_cell()
   var ways = 0
   for lesson in Lesson.all {
     begun = World(lesson, home)

@@ -6,7 +6,7 @@ import ./drawing/markers
 import ./drawing/words
 import ./edits
 import ./loops { all_closed, describe, tightest_seat }
-import ./motion/cell { ticks_a_second }
+import ./motion/cell { either_cell, ticks_a_second }
 import ./world { Deed, Play, World, act, step_and_check, step_ropes }
 
 // Strands are written as their lengths, with loops in parentheses: "30 (12)".
@@ -52,8 +52,6 @@ fn expect_well_laid(world: World) {
       and tightest_seat(lane.rope) > 1.15
   }
 }
-
-fn either_cell() -> Cell { Cell { is_upright: each(false, true) } }
 
 test "any lesson's strands lie apart in the cell, with its loops closed, and stay that way" (
   home: Cell,

@@ -1,10 +1,11 @@
 import ./edits
+import ./motion/cell { either_cell }
 import ./plan { plan_of }
 import ./world { Spot }
 
 test "a lesson isn't edited until a student changes it, even if it was written with a loop" {
   given = each(Setup.built_in(:rivals), Setup.written(plan_of("20 (14)")))
-  var played = given.begin(Cell { is_upright: each(false, true) })
+  var played = given.begin(either_cell())
   expect not given.was_edited(played.tracks)
 
   spot = Spot { track: 1, word: 0 }

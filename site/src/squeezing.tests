@@ -3,9 +3,9 @@
 import random { Rng }
 import ./edits
 import ./lessons { Lesson }
-import ./motion/cell { Cell, ticks_a_second }
+import ./motion/cell { Cell, either_cell, ticks_a_second }
 import ./plan { plan_of, random_strands }
-import ./world { Grip, Spot, World }
+import ./world { Grip, Spot, World, end_of }
 
 fn smallest_radius(world: World) -> F32 {
   world.ribosomes.map(body => body.radius).min() else panic("a cell has readers")
@@ -24,7 +24,7 @@ fn run_watching(edit world: World, steps: Int) -> F32 {
 
 test "readers are only squeezed a little when a loop is cut, wherever and however soon" {
   set_time_limit(10m)
-  home = Cell { is_upright: each(false, true) }
+  home = either_cell()
   steps_closing = each(0, 5, 90, 400)
   for lesson in Lesson.all {
     begun = World(lesson, home)
@@ -41,15 +41,19 @@ test "readers are only squeezed a little when a loop is cut, wherever and howeve
   }
 }
 
+// Holds one strand's end, with the pointer `short` of another's start, so that the ends can be as
+// far apart as they ever are when they're joined.
+fn grip_short_of(world: World, front: Size, back: Size, short: F32) -> Grip {
+  (spot, start) = (end_of(world, front), world.tracks[back].rope.knots[0])
+  Grip { spot, goal: start + (world.position(spot) - start).normalize_or_zero() * short }
+}
+
 // Drags a strand's end toward a start for up to five seconds, and drops it as soon as a join is
-// offered. The pointer stops `short` of the start, so the ends can be as far apart as they ever
-// are. Returns the smallest that any reader got on the way.
+// offered. Returns the smallest that any reader got on the way.
 fn drag_and_drop(edit world: World, front: Size, back: Size, short: F32) -> F32 {
-  spot = Spot { track: front, word: world.tracks[front].strand.words.size - 1 }
   var least = smallest_radius(world)
   for _ in 0..5 * ticks_a_second {
-    start = world.tracks[back].rope.knots[0]
-    held = Grip { spot, goal: start + (world.position(spot) - start).normalize_or_zero() * short }
+    held = grip_short_of(world, front, back, short)
     if edits.partner(world, held) is some(offered) {
       edits.join(edit world, front, offered) catch edits.Refusal(_) { break }
       break
@@ -65,7 +69,7 @@ fn drag_and_drop(edit world: World, front: Size, back: Size, short: F32) -> F32 
 
 test "readers are only squeezed a little when a strand is dragged to another, and joined to it" {
   set_time_limit(10m)
-  home = Cell { is_upright: each(false, true) }
+  home = either_cell()
   short: F32 = each(0, 2.9)
   var joins = 0
   for lesson in Lesson.all {
@@ -133,9 +137,7 @@ fn cut_out(edit world: World, from: Size, length: Size) {
 // Drops an end `short` of a start with no time to move, as when paused. Returns whether they
 // joined.
 fn drop_at_once(edit world: World, front: Size, back: Size, short: F32) -> Bool {
-  spot = Spot { track: front, word: world.tracks[front].strand.words.size - 1 }
-  start = world.tracks[back].rope.knots[0]
-  held = Grip { spot, goal: start + (world.position(spot) - start).normalize_or_zero() * short }
+  held = grip_short_of(world, front, back, short)
   if edits.partner(world, held) != some(back) { return false }
   edits.join(edit world, front, back) catch edits.Refusal(_) { return false }
   true
@@ -150,7 +152,7 @@ test "readers aren't crushed by a drop across six words that have just been cut 
 
 test "whatever has just been cut out of a strand, no join that's offered crushes a reader" {
   set_time_limit(10m)
-  (home, steps_parting) = (Cell { is_upright: each(false, true) }, each(0, 10, 40))
+  (home, steps_parting) = (either_cell(), each(0, 10, 40))
   var joins = 0
   for lesson in Lesson.all {
     begun = World(lesson, home)

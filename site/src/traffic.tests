@@ -1,13 +1,14 @@
 import shading { Vec2, direction }
 import ./edits
-import ./motion/cell { Cell, ticks_a_second }
+import ./motion/cell { Cell, either_cell, ticks_a_second }
 import ./motion/rope { Rope }
 import ./rules/code { Word }
+import ./rules/strand { positions }
 import ./track { Track }
-import ./world { Spot }
+import ./world { Spot, coming_for, expect_whole_readers_apart }
 
 test "one rare word holds up its whole strand, while its twin runs freely" {
-  var world = World(:rare_word, Cell { is_upright: each(false, true) })
+  var world = World(:rare_word, either_cell())
   world.run(180)
   (jammed, free) = (world.tracks[0], world.tracks[1])
   expect jammed.tally.total >= 5 and free.tally.total >= 2 * jammed.tally.total
@@ -32,16 +33,12 @@ test "both twins make the same chain, which curls up and in time is gone" {
 
 // ## Sharing the carriers
 
-fn has_carrier_coming(world: World, reader: Size) -> Bool {
-  world.swarm.swimmers.any(swimmer => swimmer.errand is :delivering(call) and call.reader == reader)
-}
-
 // The word that each reader is waiting at, if it has room ahead and no carrier is on its way.
 fn unanswered(world: World) -> Map<Size, Word> {
   var found = Map<Size, Word>()
   for track in world.tracks {
     for place, reader in track.strand.readers {
-      if track.strand.has_room(place) and not has_carrier_coming(world, reader.id) {
+      if track.strand.has_room(place) and coming_for(world, reader.id).is_empty() {
         found[reader.id] = track.strand.words[reader.at]
       }
     }
@@ -50,8 +47,9 @@ fn unanswered(world: World) -> Map<Size, Word> {
   found
 }
 
-fn positions(world: World) -> Map<Size, Size> {
-  Map.of(world.tracks.flat_map(track => track.strand.readers), reader => (reader.id, reader.at))
+// The position of each reader's word, by its id, on whichever strand it is.
+fn words_by_reader(world: World) -> Map<Int, Int> {
+  Map.of(world.tracks.flat_map(track => positions(track.strand)), seat => seat)
 }
 
 test "the reader that has waited longest gets the next free carrier, on whichever strand" {
@@ -62,11 +60,11 @@ test "the reader that has waited longest gets the next free carrier, on whicheve
   // The test keeps its own clock, with the tick at which each reader last moved.
   var moved_at = List.filled(world.ribosomes.size, 0)
   for now in 1..=180 * ticks_a_second {
-    (asking, places) = (unanswered(world), positions(world))
+    (asking, places) = (unanswered(world), words_by_reader(world))
     world.step()
     still_asking = unanswered(world)
     for winner, word in asking {
-      if not has_carrier_coming(world, winner) { continue }
+      if coming_for(world, winner).is_empty() { continue }
       for loser, wanted in asking {
         if wanted != word or still_asking.get(loser) != word { continue }
         expect moved_at[winner] <= moved_at[loser]
@@ -74,7 +72,7 @@ test "the reader that has waited longest gets the next free carrier, on whicheve
       }
     }
 
-    for id, at in positions(world) {
+    for id, at in words_by_reader(world) {
       if places.get(id) != at { moved_at[id] = now }
     }
   }
@@ -84,7 +82,7 @@ test "the reader that has waited longest gets the next free carrier, on whicheve
 
 test "no reader is passed over for good, even when all three strands need the same rare carrier" {
   set_time_limit(5m)
-  var world = World(:roundabout, Cell { is_upright: each(false, true) })
+  var world = World(:roundabout, either_cell())
   for track in 0..3 {
     edits.swap_throughout(edit world, Spot { track, word: 0 }, :uca)
   }
@@ -207,9 +205,6 @@ test "a reader that has just left a loop isn't still whole when it lies on anoth
   edits.join(edit world, 0, 0)
   for _ in 0..60 * ticks_a_second {
     world.step()
-    whole = world.ribosomes.filter(body => body.assembled > 0.5)
-    for later, body in whole {
-      expect whole[..later].all(other => (other.at - body.at).length() > 1.9)
-    }
+    expect_whole_readers_apart(world)
   }
 }

@@ -1,8 +1,13 @@
 // These play with the world at random, and check after every edit and every step that the bodies
-// which get drawn agree with the rules.
+// which get drawn agree with the rules. The helpers that other tests of the world share are here
+// too.
 import shading { vec2 }
 import ./edits
+import ./motion/cell { either_cell }
 import ./rules/code
+import ./tally { Tally }
+
+// ## Playing
 
 pub type Deed = swapping | cutting | looping | joining | dragging | mutating
 pub data Play { deed: Deed, track: u8, word: u8, choice: u8 }
@@ -32,12 +37,55 @@ pub fn step_ropes(edit world: World) {
   world.move_ropes()
 }
 
+// The last word of a strand, which is where it's held to be joined to another.
+pub fn end_of(world: World, track: Size) -> Spot {
+  Spot { track, word: world.tracks[track].strand.words.size - 1 }
+}
+
+// ## Watching
+
+pub fn clear_tallies(edit world: World) {
+  for edit track in world.tracks { track.tally = Tally() }
+}
+
+// How many chains each strand finishes in the next so many seconds.
+pub fn count_chains(edit world: World, seconds: Int) -> List<Int> {
+  clear_tallies(edit world)
+  world.run(seconds)
+  world.tracks.map(track => track.tally.total)
+}
+
+// The chains that were finished in the last step.
+pub fn new_chains(world: World) -> List<List<Bead>> {
+  world.curls.filter_map(made => if made.age < 1.5 * tick { some(made.beads) } else { none })
+}
+
+// The kinds of the carriers that are on their way to a reader.
+pub fn coming_for(world: World, reader: Size) -> List<Word> {
+  var kinds = List<Word>()
+  for id, swimmer in world.swarm.swimmers {
+    if swimmer.errand is :delivering(call) and call.reader == reader {
+      kinds.push(world.swarm.fleet.carriers[id].kind)
+    }
+  }
+
+  kinds
+}
+
+// ## Checking
+
+pub fn expect_whole_readers_apart(world: World) {
+  whole = world.ribosomes.filter(body => body.assembled > 0.5)
+  for later, body in whole {
+    expect whole[..later].all(other => (other.at - body.at).length() > 1.9)
+  }
+}
+
 pub fn step_and_check(edit world: World) {
   world.step()
   expect_agreement(world)
-  for finished in world.curls {
-    is_new = finished.age < 1.5 * tick
-    expect not is_new or world.tracks.any(lane => code.matches(finished.beads, lane.strand.words))
+  for chain in new_chains(world) {
+    expect world.tracks.any(lane => code.matches(chain, lane.strand.words))
   }
 }
 
@@ -109,7 +157,7 @@ test "whatever is done to the strands, the bodies agree with the rules" (
 
 test "they still agree while readers go round a loop, leave it and board it, for a minute" {
   set_time_limit(5m)
-  var world = World(Lesson.all[each(0..Lesson.all.size)], Cell { is_upright: each(false, true) })
+  var world = World(Lesson.all[each(0..Lesson.all.size)], either_cell())
   edits.join(edit world, 0, 0)
   for _ in 0..60 * cell.ticks_a_second { step_and_check(edit world) }
 }
@@ -147,7 +195,7 @@ test "the beads that a cut takes off the chains crumble away in a few seconds" {
 
 test "every lesson starts out in order, with the readers that it says" {
   lesson = Lesson.all[each(0..Lesson.all.size)]
-  world = World(lesson, Cell { is_upright: each(false, true) })
+  world = World(lesson, either_cell())
   expect_agreement(world)
   claim world.fits_the_cell()
   expect world.ribosomes.size == lesson.readers

@@ -1,3 +1,5 @@
+import ./cell { either_cell }
+
 fn straight(y: F32) -> Rope { Rope(List.filled_by(20, k => vec2(F32(k) - 10, y))) }
 
 fn has_even_links(rope: Rope) -> Bool {
@@ -51,7 +53,7 @@ fn step_both(edit ring: Rope, edit piece: Rope, home: Cell) {
 }
 
 test "a ring opens to let out a rope that's shut inside it, whichever way its mouth faces" {
-  home = Cell { is_upright: each(false, true) }
+  home = either_cell()
   mouth = F32(each(0..4)) * tau / 4
   var ring = Rope(List.filled_by(48, k => direction(mouth + F32(k) * tau / 48) * 7.64))
   var piece = Rope(List.filled_by(5, k => vec2(F32(k) - 2, 0)))

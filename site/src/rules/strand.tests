@@ -11,7 +11,8 @@ fn feed(edit strand: Strand, place: Size, words: Size) -> List<Bead>? {
 
 fn strand_of(message: Str) -> Strand { Strand(code.parse(message) else panic("misspelled")) }
 
-fn positions(strand: Strand) -> List<(Int, Int)> {
+// Each reader's id, and the position of the word that it's on.
+pub fn positions(strand: Strand) -> List<(Int, Int)> {
   strand.readers.map(reader => (Int(reader.id), Int(reader.at)))
 }
 
