@@ -9,7 +9,7 @@ import ./rules/strand { Strand }
 import ./world { World }
 
 // A carrier's foot stands this far from the middle of its word.
-pub const dock_height: F32 = 0.6
+const dock_height: F32 = 0.6
 
 // How often a reader that finishes a loop goes round again. Some leave, so that a loop can't keep
 // the cell's readers for ever.

@@ -6,7 +6,7 @@ import ./ink { Figure, distance_to_line, over, solid }
 import ./words
 
 // How far above its foot a carrier holds its bead, when it's at full size.
-pub const bead_height: F32 = 0.85
+const bead_height: F32 = 0.85
 
 // `load` is 1 with a bead and 0 without, and grows while the carrier reloads.
 pub data Clover { at: Vec2, up: Vec2, color: Rgb, supply: Supply, load: F32, forward: F32 }

@@ -3,26 +3,24 @@ import shading { Camera2d, Vec2, vec2 }
 import ../motion/cell { Cell }
 import ../motion/rope
 
-// The bars above and below the cell usually take this many pixels.
-const top_bar: F32 = 92
-const bottom_bar: F32 = 56
+// The heights of the bars above and below the cell, in pixels.
+pub data Bars { top: F32 = 0, bottom: F32 = 0 }
+
+// The cell is fitted between bars of these fixed heights, so that it doesn't jump when the real
+// ones are first measured, or when the next lesson's hint takes another line. But a long hint or a
+// phone can make them much taller, so `clear_of` takes the measured heights too.
+const usual_bars = Bars { top: 92, bottom: 56 }
 
 // `origin` is the pixel at the cell's center, and `scale` is the number of pixels to a unit.
 pub data Lens { window: Vec2, origin: Vec2, scale: F32 }
 
 pub fn Lens.fit(window: Vec2, home: Cell) -> Lens {
-  room = (window - vec2(0, top_bar + bottom_bar)).max(window * 0.7) / (home.half_size() * 2.0 + 1.0)
-  Lens {
-    window,
-    origin: (window + vec2(0, top_bar - bottom_bar)) / 2.0,
-    scale: min(room.x, room.y),
-  }
+  (top, bottom) = (usual_bars.top, usual_bars.bottom)
+  room = (window - vec2(0, top + bottom)).max(window * 0.7) / (home.half_size() * 2.0 + 1.0)
+  Lens { window, origin: (window + vec2(0, top - bottom)) / 2.0, scale: min(room.x, room.y) }
 }
 
-// The heights that the bars really have, in pixels.
-pub data Bars { top: F32 = 0, bottom: F32 = 0 }
-
-// Shifts and shrinks the picture, if that's needed to keep every word out from under the bars.
+// Shifts and shrinks the picture, but only if the real bars would otherwise cover a word.
 pub fn Lens.clear_of(self, bars: Bars, home: Cell) -> Lens {
   reach = home.half_size().y - rope.margin + 0.5
   between = max(@window.y - bars.top - bars.bottom, @window.y / 4)
