@@ -20,14 +20,14 @@ pub data Draft {
 
 // The cell as it is now, with its strands in the order of their names.
 pub fn Draft.new(title: Str, hint: Str, present: World) -> Draft {
-  lanes = present.tracks.sorted_by(lane => lane.name[..])
+  tracks = present.tracks.sorted_by(track => track.name[..])
   Draft {
     title,
     hint,
-    strands: List.filled_by(lanes.size, id => StrandDraft {
+    strands: List.filled_by(tracks.size, id => StrandDraft {
       id,
-      letters: lanes[id].strand.words.map(word => word.spelling()).join(" "),
-      is_loop: lanes[id].strand.is_loop,
+      letters: tracks[id].strand.words.map(word => word.spelling()).join(" "),
+      is_loop: tracks[id].strand.is_loop,
     }),
     readers: "{present.ribosomes.size}",
     carriers: present.stock().counts.map(count => "{count}"),

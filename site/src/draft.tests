@@ -124,7 +124,7 @@ test "a draft has the cell's swaps, cuts, joins and loops, in the order of the s
   edits.join(edit edited, 1, 0)
   edits.cut(edit edited, Spot { track: 0, word: 36 })
   edits.join(edit edited, 1, 1)
-  expect edited.tracks.map(lane => lane.name) == ["B", "C", "A"]
+  expect edited.tracks.map(track => track.name) == ["B", "C", "A"]
 
   made = Draft("Title", "Hint", edited).to_plan() else panic("a cell is within the limits")
   expect made.messages.map(one => (one.words.size, one.words[0], one.is_loop))

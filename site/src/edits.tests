@@ -39,7 +39,7 @@ test "the pieces of a cut strand each make their own chain" {
   var world = World(:rare_word)
   words = copy world.tracks[1].strand.words
   cut(edit world, Spot { track: 1, word: 10 })
-  expect world.tracks.map(lane => (lane.name, lane.strand.words.size))
+  expect world.tracks.map(track => (track.name, track.strand.words.size))
     == [("A", 30), ("B", 10), ("C", 20)]
   expect world.crumbs.size == 10 * world.tracks[2].strand.readers.size > 0
   world.run(40)
@@ -78,7 +78,7 @@ test "a strand can have 48 words but not 49, and a loop 12 but not 11" {
   join(edit world, 3, 3)
   join(edit world, 1, 2)
   join(edit world, 0, 1)
-  expect world.tracks.map(lane => (lane.strand.words.size, lane.strand.is_loop))
+  expect world.tracks.map(track => (track.strand.words.size, track.strand.is_loop))
     == [(48, false), (12, true)]
 }
 
@@ -128,7 +128,8 @@ test "a strand keeps its name and its count of chains through a cut, a join and 
   join(edit world, 0, 0)
   cut(edit world, Spot { track: 0, word: 9 })
   cut(edit world, Spot { track: 1, word: 9 })
-  expect world.tracks.map(lane => (lane.name, lane.tally.total)) == [("B", 3), ("C", 0), ("A", 0)]
+  expect world.tracks.map(track => (track.name, track.tally.total))
+    == [("B", 3), ("C", 0), ("A", 0)]
 }
 
 test "a loop's ends soon meet, even between other strands and loops" {
@@ -148,7 +149,7 @@ test "so do those of the shortest loop and the longest" {
   world.run(10)
   for index in 0..2 { join(edit world, index, index) }
   world.run(15)
-  expect world.tracks.map(lane => (lane.strand.words.size, lane.rope.is_linked))
+  expect world.tracks.map(track => (track.strand.words.size, track.rope.is_linked))
     == [(48, true), (12, true)]
 }
 
@@ -205,7 +206,7 @@ test "growing chains show a mutation at once and finish with it, and curls stay 
   expect positions(world.tracks[1].strand) == positions(before.tracks[1].strand)
   expect world.curls.size == 4 and world.curls.all(finished => finished.beads[0] == :glycine)
 
-  leaders = world.tracks.map(lane => world.ribosomes[lane.strand.readers[0].id])
+  leaders = world.tracks.map(track => world.ribosomes[track.strand.readers[0].id])
   expect leaders.map(body => body.tail.links[0].bead) == [:glycine, :serine]
   expect_agreement(world)
   made = chains_made(edit world, 30)

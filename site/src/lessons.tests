@@ -37,7 +37,7 @@ fn readers_kept(edit world: World) -> List<F64> {
   var totals = List.filled(world.tracks.size, 0)
   for _ in 0..600 {
     world.run(1)
-    for index, lane in world.tracks { totals[index] += lane.strand.readers.size }
+    for index, track in world.tracks { totals[index] += track.strand.readers.size }
   }
 
   totals.map(total => F64(total) / 600.0)

@@ -19,8 +19,8 @@ fn is_closed(world: World, index: Size) -> Bool {
     if is_stretched or winds_round(ring, knot + ring.up(F32(k))) { return false }
   }
 
-  for other, lane in world.tracks {
-    if other != index and lane.rope.knots.any(knot => is_on_or_in(ring, knot)) { return false }
+  for other, track in world.tracks {
+    if other != index and track.rope.knots.any(knot => is_on_or_in(ring, knot)) { return false }
   }
 
   ring.is_linked
@@ -57,7 +57,7 @@ fn play(lesson: Lesson, home: Cell, moves: Str, pause: Int = 2) -> World {
   var world = World(lesson, home)
   for count, move in moves.split(' ').list() {
     if count > 0 { world.run(pause) }
-    track = world.tracks.find_where(lane => lane.name == move[..1]) else panic("no such strand")
+    track = world.tracks.find_where(other => other.name == move[..1]) else panic("no such strand")
     match move[1..].to_int() {
       some(word) => edits.cut(edit world, Spot { track, word: word - 1 })
       none => edits.join(edit world, track, track)
@@ -112,11 +112,11 @@ test "readers are only squeezed a little, and none is lost, while loops make roo
   )
   var world = play(lesson, either_cell(), moves)
   for _ in 0..10 * ticks_a_second {
-    before = world.tracks.map(lane => lane.strand.readers.size + lane.tally.total)
+    before = world.tracks.map(track => track.strand.readers.size + track.tally.total)
     world.step()
     expect world.ribosomes.all(body => body.radius > 1.25)
-    for index, lane in world.tracks {
-      expect lane.strand.readers.size + lane.tally.total >= before[index]
+    for index, track in world.tracks {
+      expect track.strand.readers.size + track.tally.total >= before[index]
     }
   }
 }
@@ -124,8 +124,8 @@ test "readers are only squeezed a little, and none is lost, while loops make roo
 // ## Every session
 
 pub fn all_closed(world: World) -> Bool {
-  for index, lane in world.tracks {
-    if lane.strand.is_loop and not is_closed(world, index) { return false }
+  for index, track in world.tracks {
+    if track.strand.is_loop and not is_closed(world, index) { return false }
   }
 
   true
@@ -144,13 +144,13 @@ data Strain { stride: F32 = 0, radius: F32 = full_radius }
 fn expect_closing(edit world: World) -> ignorable Strain {
   var closed_for = 0, worst = Strain {}
   for _ in 0..20 * ticks_a_second {
-    before = world.tracks.flat_map(lane => lane.rope.knots)
+    before = world.tracks.flat_map(track => track.rope.knots)
     step_ropes(edit world)
-    for k, knot in world.tracks.flat_map(lane => lane.rope.knots) {
+    for k, knot in world.tracks.flat_map(track => track.rope.knots) {
       worst.stride = max(worst.stride, (knot - before[k]).length())
     }
 
-    for lane in world.tracks { worst.radius = min(worst.radius, tightest_seat(lane.rope)) }
+    for track in world.tracks { worst.radius = min(worst.radius, tightest_seat(track.rope)) }
     closed_for = if all_closed(world) { closed_for + 1 } else { 0 }
     if closed_for == ticks_a_second { break }
   }
@@ -165,10 +165,10 @@ test "any loop glides shut after any one cut, with room for its readers" {
   var ways = 0
   for lesson in Lesson.all {
     begun = World(lesson, home)
-    for track, lane in begun.tracks {
-      for word in 0..lane.strand.words.size {
+    for index, track in begun.tracks {
+      for word in 0..track.strand.words.size {
         var after_cut = copy begun
-        edits.cut(edit after_cut, Spot { track, word }) catch edits.Refusal(_) { continue }
+        edits.cut(edit after_cut, Spot { track: index, word }) catch edits.Refusal(_) { continue }
         for _ in 0..3 * ticks_a_second { step_ropes(edit after_cut) }
         for looped in 0..after_cut.tracks.size {
           var world = copy after_cut
@@ -234,7 +234,10 @@ test "loops of any length close in a full cell, however its strands are strewn o
     edits.cut(edit world, spot) catch edits.Refusal(_) { continue }
   }
 
-  for edit lane in world.tracks { lane.rope = stray_rope(lane.rope.knots.size, home, edit rng) }
+  for edit track in world.tracks {
+    track.rope = stray_rope(track.rope.knots.size, home, edit rng)
+  }
+
   for index in 0..world.tracks.size {
     if index == 0 or rng.chance(0.5) { loop_if_long_enough(edit world, index) }
   }

@@ -33,9 +33,9 @@ pub fn random_strands(edit rng: Rng) -> Text {
 
 fn nearest_approach(world: World) -> F32 {
   var least: F32 = 99
-  for later, lane in world.tracks {
+  for later, track in world.tracks {
     for other in world.tracks[..later] {
-      for ours in lane.rope.knots {
+      for ours in track.rope.knots {
         for theirs in other.rope.knots { least = min(least, (ours - theirs).length()) }
       }
     }
@@ -47,9 +47,9 @@ fn nearest_approach(world: World) -> F32 {
 // Knots are a unit apart, so ropes whose knots are 3 apart can't cross, and their readers can pass.
 fn expect_well_laid(world: World) {
   expect all_closed(world) and nearest_approach(world) > 3
-  for lane in world.tracks {
-    expect lane.rope.knots.all(knot => world.cell.depth(knot) > 3)
-      and tightest_seat(lane.rope) > 1.15
+  for track in world.tracks {
+    expect track.rope.knots.all(knot => world.cell.depth(knot) > 3)
+      and tightest_seat(track.rope) > 1.15
   }
 }
 
@@ -85,12 +85,12 @@ test "the fullest lessons lie apart, and every strand finishes a chain within tw
     expect describe(world) == expected
   }
 
-  expect world.tracks.all(lane => lane.tally.total > 0)
+  expect world.tracks.all(track => track.tally.total > 0)
 }
 
 test "strands that have room lie straight along the cell, in order, as in a built-in lesson" {
   [first, second] = plan_of("30 30").tracks(Cell {}) else panic("there are two strands")
-  expect [first, second].all(lane => lane.rope.end().x - lane.rope.knots[0].x > 28.9)
+  expect [first, second].all(track => track.rope.end().x - track.rope.knots[0].x > 28.9)
   expect first.rope.center().y < second.rope.center().y
 }
 

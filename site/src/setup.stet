@@ -29,7 +29,8 @@ pub fn Setup.begin(self, home: Cell) -> World {
   }
 }
 
-// Whether these tracks have been swapped, cut or joined since the lesson laid them out.
+// Whether these tracks' words or loops differ from the lesson's, as after a swap, a mutation, a cut
+// or a join. Edits that leave the strands as they were given don't count, and nor does a drag.
 pub fn Setup.was_edited(self, tracks: [Track]) -> Bool {
   given = match self {
     :built_in(lesson) => spelled(lesson.tracks(Cell {}))
@@ -40,5 +41,5 @@ pub fn Setup.was_edited(self, tracks: [Track]) -> Bool {
 }
 
 fn spelled(tracks: [Track]) -> List<(List<Word>, Bool)> {
-  tracks.map(lane => (lane.strand.words, lane.strand.is_loop))
+  tracks.map(track => (track.strand.words, track.strand.is_loop))
 }

@@ -28,13 +28,13 @@ test "readers are only squeezed a little when a loop is cut, wherever and howeve
   steps_closing = each(0, 5, 90, 400)
   for lesson in Lesson.all {
     begun = World(lesson, home)
-    for track, lane in begun.tracks {
+    for index, track in begun.tracks {
       var looped = copy begun
-      edits.join(edit looped, track, track)
+      edits.join(edit looped, index, index)
       for _ in 0..steps_closing { looped.step() }
-      for word in 0..lane.strand.words.size {
+      for word in 0..track.strand.words.size {
         var world = copy looped
-        edits.cut(edit world, Spot { track, word })
+        edits.cut(edit world, Spot { track: index, word })
         expect run_watching(edit world, 2 * ticks_a_second) > 1.1
       }
     }

@@ -85,12 +85,12 @@ pub fn step_and_check(edit world: World) {
   world.step()
   expect_agreement(world)
   for chain in new_chains(world) {
-    expect world.tracks.any(lane => code.matches(chain, lane.strand.words))
+    expect world.tracks.any(track => code.matches(chain, track.strand.words))
   }
 }
 
 pub fn expect_agreement(world: World) {
-  seated = world.tracks.flat_map(lane => lane.strand.readers)
+  seated = world.tracks.flat_map(track => track.strand.readers)
   for id, body in world.ribosomes {
     expect seated.count(reader => reader.id == id) == (if body.job is :reading(_) { 1 } else { 0 })
     expect body.tail.links.map(link => link.bead)
@@ -105,12 +105,12 @@ pub fn expect_agreement(world: World) {
   }
 
   // A reader is drawn on its word, or sliding up to it from the one before.
-  for lane in world.tracks {
-    for reader in lane.strand.readers {
+  for track in world.tracks {
+    for reader in track.strand.readers {
       body = world.ribosomes[reader.id]
       expect body.job is :reading(lag)
         and 0 <= lag <= 1
-        and (body.at - lane.rope.point(F32(reader.at) - lag)).length() < 0.01
+        and (body.at - track.rope.point(F32(reader.at) - lag)).length() < 0.01
     }
   }
 
@@ -124,8 +124,8 @@ pub fn expect_agreement(world: World) {
     )
   }
 
-  expect Set.of(world.tracks.map(lane => lane.name)).size == world.tracks.size
-  expect world.tracks.all(lane => lane.rope.knots.size == lane.strand.words.size)
+  expect Set.of(world.tracks.map(track => track.name)).size == world.tracks.size
+  expect world.tracks.all(track => track.rope.knots.size == track.strand.words.size)
 }
 
 fn bodies_are_apart(world: World) -> Bool {
@@ -199,5 +199,5 @@ test "every lesson starts out in order, with the readers that it says" {
   expect_agreement(world)
   claim world.fits_the_cell()
   expect world.ribosomes.size == lesson.readers
-  expect world.tracks.all(lane => lane.strand.readers.any(reader => reader.at > 0))
+  expect world.tracks.all(track => track.strand.readers.any(reader => reader.at > 0))
 }

@@ -33,17 +33,17 @@ fn play_and_check(lesson: Lesson, home: Cell, seed: u64) -> Int {
   fitted = Lens.fit(window, home)
   var world = World(lesson, home), rng = random.new(seed), places = List<Place>(), stacked = 0
   for _ in 0..12 {
-    track = rng.below(world.tracks.size)
-    word = rng.below(world.tracks[track].strand.words.size)
+    index = rng.below(world.tracks.size)
+    word = rng.below(world.tracks[index].strand.words.size)
     if rng.chance(0.7) {
-      edits.cut(edit world, Spot { track, word }) catch edits.Refusal(_) { continue }
+      edits.cut(edit world, Spot { track: index, word }) catch edits.Refusal(_) { continue }
     } else {
-      edits.join(edit world, track, track) catch edits.Refusal(_) { continue }
+      edits.join(edit world, index, index) catch edits.Refusal(_) { continue }
     }
 
     seconds = rng.below(3)
     for _ in 0..seconds * 60 { step_ropes(edit world) }
-    ropes = world.tracks.map(lane => lane.rope)
+    ropes = world.tracks.map(track => track.rope)
     layout = Layout { ropes, home, lens: fitted, size }
     places = layout.arrange(places.map(last => last.choice))
     for own, place in places {
@@ -82,7 +82,7 @@ test "eight crowded tags seldom change places in a minute" {
   fitted = Lens.fit(vec2(800, 560), Cell {})
   for _ in 0..60 * 60 {
     step_ropes(edit world)
-    ropes = world.tracks.map(lane => lane.rope)
+    ropes = world.tracks.map(track => track.rope)
     layout = Layout { ropes, home: Cell {}, lens: fitted, size: vec2(108, 20) }
     places = layout.arrange(before.map(last => last.choice))
     for own, last in before {
@@ -100,7 +100,13 @@ test "a tag sits inside its loop or under its strand's start, and goes back ther
   edits.join(edit world, 0, 0)
   world.run(10)
   (fitted, size) = (Lens.fit(vec2(1100, 700), Cell {}), vec2(126, 24))
-  layout = Layout { ropes: world.tracks.map(lane => lane.rope), home: Cell {}, lens: fitted, size }
+  layout = Layout {
+    ropes: world.tracks.map(track => track.rope),
+    home: Cell {},
+    lens: fitted,
+    size,
+  }
+
   last_choice = each(0, 17)
   [looped, open] = layout.arrange([last_choice, last_choice]) else panic("there are two strands")
   expect (fitted.to_cell(looped.center()) - layout.ropes[0].center()).length() < 0.01
