@@ -2,8 +2,8 @@
 import fields { Fields }
 import extra/data_table
 import ../rules/code { Word }
-import ./picker { WordTile }
 import ./session
+import ./word_tile { WordTile }
 
 pub view Legend() {
   live given = session.world.stock()

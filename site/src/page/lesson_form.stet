@@ -7,8 +7,8 @@ import ../rules/code { Word }
 import ../rules/stock { Supply }
 import ../track { most_strands }
 import ./address
-import ./picker { WordTile }
 import ./session
+import ./word_tile { WordTile }
 
 data Copied { lesson: Plan, url: Text, said: Text }
 

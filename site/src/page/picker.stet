@@ -1,12 +1,11 @@
 // The card that opens on a word, and offers its synonyms or the words that it can be mutated to.
 import icons { Icon }
 import widgets/floating
-import ../drawing/ink
 import ../rules/code { Bead, Word }
-import ../rules/stock { Supply }
 import ../world { Spot }
 import ./session
 import ./viewport
+import ./word_tile { WordTile }
 
 var swaps_throughout = true
 
@@ -121,16 +120,4 @@ view Mutations(from: Bead, on.choose: Word) {
       </div>
     }
   </div>
-}
-
-// A word as it looks on a strand. With no supply, it's a plain disc.
-pub view WordTile(word: Word, supply: Supply?) {
-  hex = ink.bead_hex(word.bead)
-
-  <b
-    class="word word-{supply?.name else "unknown"}"
-    style.background-color="rgb({hex >> 16} {(hex >> 8) & 255} {hex & 255})"
-  >
-    {word.spelling()}
-  </b>
 }
