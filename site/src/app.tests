@@ -5,7 +5,8 @@ import test_tabs { BrowserTab, css, wait }
 import ./edits
 import ./motion/tail { Link }
 import ./page_tests/helpers {
-  bead_shows, expect_tags_apart, fitted, look, open_page, point_at, shows, tap, word_at,
+  bead_shows, card_place, click_at, expect_tags_apart, fitted, look, open_card, open_page, point_at,
+  shows, word_at,
 }
 import ./world { Spot, World }
 
@@ -68,7 +69,7 @@ test "a word's card offers its synonyms, and swaps it here or throughout" {
   tab = open_page()
   tab.click("Rivals")
   knots = World(:rivals).tracks[0].rope.knots
-  tap(tab, knots[13])
+  click_at(tab, knots[13])
   expect tab.texts(css(".picker hgroup > *")) == ["UCA means serine", "Word 14 of strand A"]
   expect tab.texts(css(".synonym b")) == ["AGC", "UCC", "UCA"]
   expect tab.texts(css(".synonym span")) == ["36 carriers", "3 carriers", "1 carrier"]
@@ -76,10 +77,10 @@ test "a word's card offers its synonyms, and swaps it here or throughout" {
   tab.click(css(".synonym b", text: "UCC"))
   expect not tab.is_visible(css(".picker"))
 
-  tap(tab, knots[15])
+  click_at(tab, knots[15])
   tab.click("Swap all 5 on this strand")
   tab.click(css(".synonym b", text: "AGC"))
-  tap(tab, knots[15])
+  click_at(tab, knots[15])
   expect tab.is_visible("AGC means serine")
   tab.click("Next word")
   tab.click("Next word")
@@ -91,7 +92,7 @@ test "a word's card offers its synonyms, and swaps it here or throughout" {
 test "pressing Enter on Next word again and again swaps nothing" {
   set_time_limit(3m)
   tab = open_page()
-  tab.press_in(css(".tag", showing: "A"), "enter")
+  open_card(tab, "A")
   tab.focus("Next word")
   for _ in 0..8 { tab.press("enter") }
   expect tab.texts(css(".picker hgroup > *")) == ["CUG means leucine", "Word 30 of strand A"]
@@ -101,7 +102,7 @@ test "the focus stays on a card's arrow all the way round a strand, in either di
   set_time_limit(5m)
   tab = open_page()
   tab.click("Roundabout")
-  tab.press_in(css(".tag", showing: "A"), "enter")
+  open_card(tab, "A")
   for arrow in ["Next word", "Previous word"] {
     tab.focus(arrow)
     for _ in 0..21 {
@@ -117,37 +118,29 @@ test "a tap on another word moves the card to it" {
   set_time_limit(3m)
   tab = open_page()
   knots = World(:rare_word).tracks[0].rope.knots
-  for word in [2, 27] { tap(tab, knots[word]) }
+  for word in [2, 27] { click_at(tab, knots[word]) }
   box = tab.bounding_box(css(".picker"))
   expect (box.x + box.width / 2.0).is_near(F64(fitted.to_pixel(knots[27]).x), 2.0)
 }
 
-// Opens a card by a tap on one of A's words, or from the keyboard by a strand's tag.
-fn open_card(tab: BrowserTab, way: Str) {
-  match way.to_int() {
-    some(word) => tap(tab, World(:rare_word).tracks[0].rope.knots[word])
-    none => tab.press_in(css(".tag", showing: way), "enter")
-  }
-}
-
 fn card_state(tab: BrowserTab) -> (Text, F64, F64, List<Text>) {
   box = tab.bounding_box(css(".picker"))
-  (tab.texts(css(".picker p")).join(""), box.x, box.y, tab.texts(css(".picker :focus b")))
+  (card_place(tab), box.x, box.y, tab.texts(css(".picker :focus b")))
 }
 
 test "a card opens in the same place and with the same focus, whatever card was open before" {
   set_time_limit(20m)
   tab = open_page()
-  ways = ["14", "24", "A", "B"]
-  for way in ways {
-    open_card(tab, way)
+  ways: List<(Text, Size?)> = [("A", 15), ("A", 25), ("A", none), ("B", none)]
+  for (strand, word) in ways {
+    open_card(tab, strand, word: word)
     alone = card_state(tab)
     expect alone.3.size == 1
-    for earlier in ways {
+    for (earlier_strand, earlier_word) in ways {
       tab.press("escape")
-      open_card(tab, earlier)
+      open_card(tab, earlier_strand, word: earlier_word)
       tab.click("Next word")
-      open_card(tab, way)
+      open_card(tab, strand, word: word)
       expect card_state(tab) == alone
     }
 
@@ -161,12 +154,12 @@ test "the scissors show where they'll cut, cut there, and say why when they can'
   tab = open_page()
   rope = World(:rare_word).tracks[1].rope
   tab.click("Cut")
-  tap(tab, rope.point(1))
+  click_at(tab, rope.point(1))
   expect tab.has_text(css(".toast"), "too near the end")
   point_at(tab, rope.point(9.3))
   look(tab)
   expect shows(tab, rope.point(9.5) - rope.up(9.5) * 1.3, 0xffffff)
-  tap(tab, rope.point(9.3))
+  click_at(tab, rope.point(9.3))
   expect word_at(tab, rope.point(9)) == "Word 10 of strand B"
   expect word_at(tab, rope.point(10)) == "Word 1 of strand C"
 
@@ -197,7 +190,7 @@ test "with any tool, a right click leaves the page as it was, and the next tap w
     tab.right_click(css("canvas"))
     expect tab.screen() == before
     tab.click("Swap")
-    tap(tab, at)
+    click_at(tab, at)
     expect tab.is_visible("Word 15 of strand A") and tab.is_visible("Make a loop")
     tab.press("escape")
   }
@@ -208,11 +201,11 @@ test "the loop tool closes a strand, and a word's card opens it again" {
   tab = open_page()
   knot = World(:rare_word).tracks[0].rope.knots[5]
   tab.press("l")
-  tap(tab, knot)
+  click_at(tab, knot)
   tab.press("s")
-  tap(tab, knot)
+  click_at(tab, knot)
   tab.click("Open the loop")
-  tap(tab, knot)
+  click_at(tab, knot)
   expect tab.is_visible("Make a loop")
 }
 
@@ -220,7 +213,7 @@ test "dropping a strand's end on another's start joins them" {
   set_time_limit(3m)
   tab = open_page()
   rope = World(:rare_word).tracks[0].rope
-  tap(tab, rope.point(10))
+  click_at(tab, rope.point(10))
   tab.click("Cut before it")
   expect word_at(tab, rope.point(12)) == "Word 3 of strand C"
   drag(tab, rope.point(9), rope.point(11))
@@ -232,12 +225,12 @@ test "a three-word piece joins the start that it's dropped on, and nothing joins
   tab = open_page()
   rope = World(:rare_word).tracks[0].rope
   tab.click("Cut")
-  for gap in [11.4, 14.4] { tap(tab, rope.point(F32(gap))) }
+  for gap in [11.4, 14.4] { click_at(tab, rope.point(F32(gap))) }
   drag(tab, rope.point(14), rope.point(15))
   expect word_at(tab, rope.point(16)) == "Word 5 of strand C"
 
   tab.click("Loop")
-  tap(tab, rope.point(20))
+  click_at(tab, rope.point(20))
   drag(tab, rope.point(11), rope.point(12))
   expect word_at(tab, rope.point(16)) == "Word 5 of strand C"
   expect tab.count(css(".toast")) == 0
@@ -247,7 +240,7 @@ test "from a strand's tag, the arrow keys drag its end, and only Enter joins it 
   set_time_limit(3m)
   tab = open_page()
   tab.click("Cut")
-  tap(tab, World(:rare_word).tracks[0].rope.point(9.4))
+  click_at(tab, World(:rare_word).tracks[0].rope.point(9.4))
   tab.set_frame_rate(15)
   tab.click("Pause")
   wait(2s)
@@ -326,7 +319,7 @@ test "the tags show the jam, and show it gone once the rare word has been swappe
   set_time_limit(5m)
   tab = open_page()
   twin = World(:rare_word)
-  expect twin.tracks.map(lane => lane.tally.total) == [1, 3]
+  expect twin.tracks.map(track => track.tally.total) == [1, 3]
   expect tab.texts(css(".tag > *")) == ["A", "3/min", "7 stuck", "B", "9/min"]
   expect tab.texts(css(".total")) == ["12 chains a minute"]
   tab.click(css(".tag b", text: "A"))
@@ -387,10 +380,10 @@ test "readers are drawn on their words, red in the jam and blue in free traffic"
   tab = open_page()
   look(tab)
   twin = World(:rare_word)
-  for (track, place, hex) in [(0, 1, 0xb03c30), (0, 4, 0xb03c30), (1, 2, 0x354b9c)] {
-    lane = twin.tracks[track]
-    along = F32(lane.strand.readers[place].at)
-    expect shows(tab, lane.rope.point(along) + lane.rope.up(along), hex)
+  for (index, place, hex) in [(0, 1, 0xb03c30), (0, 4, 0xb03c30), (1, 2, 0x354b9c)] {
+    track = twin.tracks[index]
+    along = F32(track.strand.readers[place].at)
+    expect shows(tab, track.rope.point(along) + track.rope.up(along), hex)
   }
 }
 
@@ -475,7 +468,7 @@ test "no tag covers another, even on short pieces that are still end to end" {
   tab = open_page()
   rope = World(:rare_word).tracks[0].rope
   tab.click("Cut")
-  for piece in 1..=6 { tap(tab, rope.point(F32(piece * 3) - 0.6)) }
+  for piece in 1..=6 { click_at(tab, rope.point(F32(piece * 3) - 0.6)) }
   for (width, height) in [(800, 560), (1600, 1000), (720, 360), (390, 800)] {
     tab.resize(width, height)
     wait(50ms)
@@ -487,7 +480,7 @@ test "a minute after a loop is made beside a cut strand, the four tags are apart
   set_time_limit(5m)
   tab = open_page()
   tab.click("Rush hour")
-  tap(tab, World(:rush_hour).tracks[1].rope.knots[9])
+  click_at(tab, World(:rush_hour).tracks[1].rope.knots[9])
   tab.click("Cut before it")
   tab.set_frame_rate(15)
   tab.click("Pause")
@@ -508,9 +501,9 @@ test "a line joins each tag to its own strand" {
   set_time_limit(3m)
   tab = open_page()
   (tags, stems) = (tab.bounding_boxes(css(".tag")), tab.bounding_boxes(css(".stems line")))
-  for index, lane in World(:rare_word).tracks {
+  for index, track in World(:rare_word).tracks {
     (tag, stem) = (tags[index], stems[index])
-    word_edge = fitted.to_pixel(lane.rope.point(2.5) + vec2(0, 0.45)).to_f64()
+    word_edge = fitted.to_pixel(track.rope.point(2.5) + vec2(0, 0.45)).to_f64()
     expect stem.x.is_near(word_edge.x, 12.0) and stem.y.is_near(word_edge.y, 2.0)
     expect (stem.y + stem.height).is_near(tag.y, 2.0) and tag.x < stem.x < tag.x + tag.width
   }

@@ -2,18 +2,15 @@
 import shading { vec2 }
 import test_tabs { BrowserTab, css, wait }
 import ./page_tests/helpers {
-  census, look, messages, mutate_to, open_page, rarest_word, replace_text, shows, tap,
+  census, click_at, look, messages, mutate_to, open_card, open_page, rarest_word, replace_text,
+  shows,
 }
+import ./track
 import ./world { World }
 
 with test_tabs
 
 const glycine_message = "Word 22 of strand A now means glycine, not arginine."
-
-// Opens the card of a word in "One rare word". Words count from 1, as they do on the card.
-fn open_card(tab: BrowserTab, track: Size, word: Size) {
-  tap(tab, World(:rare_word).tracks[track].rope.knots[word - 1])
-}
 
 // The words that are offered under a bead's name, and then their numbers of carriers.
 fn offered(tab: BrowserTab, bead: Str) -> Text {
@@ -24,7 +21,7 @@ fn offered(tab: BrowserTab, bead: Str) -> Text {
 test "Mutate offers the fifteen words of the other colors, and closing the card changes nothing" {
   set_time_limit(10m)
   tab = open_page()
-  open_card(tab, 0, 22)
+  open_card(tab, "A", word: 22)
   tab.click("Mutate")
   expect tab.texts(css(".mutations h3"))
     == ["leucine", "isoleucine", "glycine", "proline", "serine"]
@@ -35,7 +32,7 @@ test "Mutate offers the fifteen words of the other colors, and closing the card 
     shape => tab.texts(css("[aria-label=glycine] .word-{shape}"))
   ) == [["GGC"], ["GGG"], ["GGA"]]
 
-  if each(false, true) { tab.press("escape") } else { tap(tab, vec2(-15, 0)) }
+  if each(false, true) { tab.press("escape") } else { click_at(tab, vec2(-15, 0)) }
   expect not tab.is_visible(css(".picker"))
   expect rarest_word(tab, "A") == "Word 22 of strand A is AGG"
   tab.click("Start over")
@@ -45,7 +42,7 @@ test "Mutate offers the fifteen words of the other colors, and closing the card 
 test "the offer follows the card's arrows, and the synonyms come back" {
   set_time_limit(10m)
   tab = open_page()
-  open_card(tab, 0, 22)
+  open_card(tab, "A", word: 22)
   tab.click("Mutate")
   tab.click("Next word")
   expect tab.texts(css(".mutations h3"))
@@ -57,14 +54,14 @@ test "the offer follows the card's arrows, and the synonyms come back" {
   expect tab.has_text(css(".toast"), "Word 23 of strand A now means arginine, not leucine.")
 
   // A new card starts with its synonyms.
-  open_card(tab, 0, 23)
+  open_card(tab, "A", word: 23)
   expect tab.texts(css(".picker b")) == ["CGU", "CGG", "AGG"]
 }
 
 test "a double click on Mutate presses it twice, and chooses no word" {
   set_time_limit(10m)
   tab = open_page()
-  open_card(tab, 0, 22)
+  open_card(tab, "A", word: 22)
   tab.double_click("Mutate")
   expect tab.texts(css(".picker b")) == ["CGU", "CGG", "AGG"] and tab.count(css(".toast")) == 0
   tab.click("Mutate")
@@ -74,20 +71,20 @@ test "a double click on Mutate presses it twice, and chooses no word" {
 test "a paused cell shows a mutation at once, with its readers where they were" {
   set_time_limit(10m)
   tab = open_page()
-  open_card(tab, 0, 22)
+  open_card(tab, "A", word: 22)
   mutate_to(tab, "GGC")
   expect tab.is_visible(glycine_message) and not tab.is_visible(css(".picker"))
   expect tab.texts(css(".tag > *")) == ["A", "3/min", "7 stuck", "B", "9/min"]
 
   // The word has glycine's color, and no star's point.
   look(tab)
-  lane = World(:rare_word).tracks[0]
-  (knot, up) = (lane.rope.knots[21], lane.rope.up(21))
+  track = World(:rare_word).tracks[0]
+  (knot, up) = (track.rope.knots[21], track.rope.up(21))
   expect shows(tab, knot - up * 0.29, 0x45e3cd)
   expect not shows(tab, knot + up * 0.52, 0x45e3cd) and not shows(tab, knot + up * 0.52, 0x5aa7ff)
-  for reader in lane.strand.readers[..6] {
+  for reader in track.strand.readers[..6] {
     along = F32(reader.at)
-    expect shows(tab, lane.rope.point(along) + lane.rope.up(along), 0xb03c30)
+    expect shows(tab, track.rope.point(along) + track.rope.up(along), 0xb03c30)
   }
 }
 
@@ -95,13 +92,13 @@ test "just one word is mutated, even with Swap all ticked, and it then has its o
   set_time_limit(10m)
   tab = open_page()
   before = messages(tab)
-  open_card(tab, 0, 30)
+  open_card(tab, "A", word: 30)
   expect tab.is_checked("Swap all 6 on this strand")
   mutate_to(tab, "CCG")
   after = messages(tab)
   expect after == ["{before[0][..116]}CCG", before[1]]
   expect [2, 8, 11, 17, 23].all(word => after[0].split(' ').list()[word - 1] == "CUG")
-  open_card(tab, 0, 30)
+  open_card(tab, "A", word: 30)
   expect tab.texts(css(".picker hgroup > *")) == ["CCG means proline", "Word 30 of strand A"]
   expect tab.texts(css(".synonym b")) == ["CCG", "CCA", "CCC"]
 }
@@ -114,7 +111,7 @@ fn expect_b_ending(tab: BrowserTab, ending: Str) {
 test "a mutation is in a lesson and its link, starting over clears it, and Undo brings it back" {
   set_time_limit(10m)
   tab = open_page()
-  open_card(tab, 1, 30)
+  open_card(tab, "B", word: 30)
   mutate_to(tab, "CCC")
   expect_b_ending(tab, "CGU CCC")
   tab.click("Make a lesson")
@@ -157,7 +154,7 @@ test "in a teacher's running lesson, the offer goes by her numbers, and a loop s
 test "a word can be mutated by the keyboard alone, starting from its strand's tag" {
   set_time_limit(10m)
   tab = open_page()
-  tab.press_in(css(".tag", showing: "A"), "enter")
+  open_card(tab, "A")
   tab.press("tab")
   expect tab.is_focused("Mutate")
   for _ in 0..2 { tab.press("enter") }

@@ -3,18 +3,17 @@ import json
 import test_tabs { BrowserTab, css, wait }
 import ./link { sealed }
 import ./page_tests/helpers {
-  address_of, census, expect_tags_apart, open_page, rarest_word, read_form, replace_text,
-  shown_lesson, swap_rarest, tap,
+  address_of, census, expect_tags_apart, open_card, open_page, rarest_word, read_form, replace_text,
+  shown_lesson, swap_rarest,
 }
 import ./plan { plan_of }
-import ./world { World }
 
 with test_tabs
 
 test "an edited cell goes by its link to a fresh upright window, and a reload starts it again" {
   set_time_limit(10m)
   teacher = open_page()
-  tap(teacher, World(:rare_word).tracks[0].rope.knots[10])
+  open_card(teacher, "A", word: 11)
   teacher.click("Cut before it")
   teacher.click(css(".tag b", text: "B"))
   teacher.click("Make a loop")

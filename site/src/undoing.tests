@@ -2,7 +2,8 @@
 import random
 import test_tabs { BrowserTab, css, wait }
 import ./page_tests/helpers {
-  Pointer, address_of, messages, middle, open_page, press_twice, replace_text, shown_lesson,
+  Pointer, address_of, messages, middle, mutate_to, open_card, open_page, press_twice, replace_text,
+  shown_lesson,
 }
 
 with test_tabs
@@ -21,8 +22,7 @@ fn replace_edited_lesson(first: Str, second: Str) -> BrowserTab {
   tab = open_page(size: (1280, 720))
   start_lesson(tab, first, "AUC AUC AUC")
   tab.click(css(".tag", showing: "A"))
-  tab.click("Mutate")
-  tab.click(css(".mutation b", text: "CCG"))
+  mutate_to(tab, "CCG")
   start_lesson(tab, second, "GGC CUG AGC")
   tab
 }
@@ -81,7 +81,7 @@ test "after any lessons, links, tabs and edits, Undo offers back whatever it tak
   for step in 0..30 {
     // Most cells get an edit, so that there's plenty to undo.
     if rng.chance(0.6) {
-      tab.press_in(css(".tag", showing: "A"), "enter")
+      open_card(tab, "A")
       tab.press_in(css(".synonym:nth-child(2)"), "enter")
     }
 

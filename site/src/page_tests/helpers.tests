@@ -17,9 +17,9 @@ import ../world { World }
 
 pub type Pointer = mouse | finger
 
-// The page starts paused for someone who has asked for less motion, but asking takes Chromium. It's
-// much quicker without a GPU. There are then no tags and the cell stands still, but the bars, cards
-// and dialogs all work. Tabs in one `browser` share their storage.
+// The page starts paused for someone who has asked for less motion. It's much quicker without a
+// GPU. There are then no tags and the cell stands still, but the bars, cards and dialogs all work.
+// Tabs in one `browser` share their storage.
 pub fn open_page(
   address: Str = "/",
   size: (Int, Int) = (800, 560),
@@ -42,7 +42,7 @@ pub fn open_page(
   tab
 }
 
-// Most are about a phone's size, where a card has to lie over the strands. These tests draw their
+// Most are about a phone's size, where a card has to lie over the strands. Page tests draw their
 // own cases, since one with parameters gets very few runs in Chromium.
 pub fn draw_size(edit rng: Rng) -> (Int, Int) {
   (short, long) = (rng.between(320, 430), rng.between(440, 940))
@@ -55,22 +55,20 @@ pub fn draw_size(edit rng: Rng) -> (Int, Int) {
 
 // ## Pressing
 
-pub const fitted: Lens = Lens.fit(vec2(800, 560), Cell {})
-
 pub fn middle(box: BoundingBox) -> Vec2 {
   vec2(F32(box.x + box.width / 2.0), F32(box.y + box.height / 2.0))
 }
 
 // A step names an element and a point in it, and can't name one that's behind a dialog.
-fn locate(tab: BrowserTab, pixel: Vec2) -> (Text, F64, F64) {
-  if tab.count(css("dialog")) == 0 { return (css("html"), F64(pixel.x), F64(pixel.y)) }
+fn locate(tab: BrowserTab, pixel: Vec2, on: Str = "html") -> (Text, F64, F64) {
+  if tab.count(css("dialog")) == 0 { return (css(on), F64(pixel.x), F64(pixel.y)) }
   box = tab.bounding_box(css("dialog"))
   (css("dialog"), F64(pixel.x) - box.x, F64(pixel.y) - box.y)
 }
 
-// Presses whatever is at a pixel of the window.
-pub fn press(tab: BrowserTab, pointer: Pointer, pixel: Vec2) {
-  (within, x, y) = locate(tab, pixel)
+// Presses whatever is at a pixel of the window. With `on: "canvas"`, that has to be the cell.
+pub fn press(tab: BrowserTab, pointer: Pointer, pixel: Vec2, on: Str = "html") {
+  (within, x, y) = locate(tab, pixel, on: on)
   if pointer == :finger {
     tab.finger_down(within, x, y)
     tab.finger_up()
@@ -94,18 +92,6 @@ pub fn press_twice(tab: BrowserTab, pointer: Pointer, pixel: Vec2) {
   }
 }
 
-pub fn point_at(tab: BrowserTab, at: Vec2) {
-  pixel = fitted.to_pixel(at).to_f64()
-  tab.point_at(css("canvas"), pixel.x, pixel.y)
-}
-
-pub fn tap(tab: BrowserTab, at: Vec2) {
-  point_at(tab, at)
-  tab.pointer_down()
-  tab.pointer_up()
-  wait(50ms)
-}
-
 // Where the words of each strand of "One rare word" are in the window.
 pub fn word_pixels(tab: BrowserTab) -> List<List<Vec2>> {
   [window, top, bottom] = ["canvas", ".top-bar", ".bottom-bar"].map(
@@ -114,7 +100,7 @@ pub fn word_pixels(tab: BrowserTab) -> List<List<Vec2>> {
   home = Cell { is_upright: window.height > window.width }
   cleared = Lens.fit(middle(window) * 2.0, home)
     .clear_of(Bars { top: F32(top.height), bottom: F32(bottom.height) }, home)
-  World(:rare_word, home).tracks.map(lane => lane.rope.knots.map(knot => cleared.to_pixel(knot)))
+  World(:rare_word, home).tracks.map(track => track.rope.knots.map(knot => cleared.to_pixel(knot)))
 }
 
 // The words that nothing lies over, each with its pixel and what its card should say.
@@ -130,6 +116,22 @@ pub fn uncovered_words(tab: BrowserTab) -> List<(Vec2, Text)> {
   }
 
   found
+}
+
+// ## Places in the cell
+
+// These are for the usual window. The world is the same on every run, so a test makes a twin of it
+// to learn where each thing should be.
+pub const fitted: Lens = Lens.fit(vec2(800, 560), Cell {})
+
+pub fn point_at(tab: BrowserTab, at: Vec2) {
+  pixel = fitted.to_pixel(at).to_f64()
+  tab.point_at(css("canvas"), pixel.x, pixel.y)
+}
+
+pub fn click_at(tab: BrowserTab, at: Vec2) {
+  press(tab, :mouse, fitted.to_pixel(at), on: "canvas")
+  wait(50ms)
 }
 
 // ## The picture
@@ -177,13 +179,23 @@ pub fn expect_tags_apart(tab: BrowserTab, count: Size) {
   }
 }
 
+// Opens a card from the keyboard, by its strand's tag. With a `word`, it clicks that word of "One
+// rare word" instead. Words count from 1, as they do on the card.
+pub fn open_card(tab: BrowserTab, strand: Str, word: Size? = none) {
+  number = word else return tab.press_in(css(".tag", showing: strand), "enter")
+  twin = World(:rare_word).tracks.first_where(other => other.name == strand)
+    else panic("there's no such strand")
+  click_at(tab, twin.rope.knots[number - 1])
+}
+
+// Such as "Word 22 of strand A".
 pub fn card_place(tab: BrowserTab) -> Text { tab.texts(css(".picker p")).join("") }
 
 // Which word of which strand is at a place, as its card says.
 pub fn word_at(tab: BrowserTab, at: Vec2) -> Text {
   tab.click("Swap")
-  tap(tab, at)
-  said = tab.texts(css(".picker p")).join("")
+  click_at(tab, at)
+  said = card_place(tab)
   tab.press("escape")
   said
 }
