@@ -195,10 +195,3 @@ test "a word can be mutated again and again, and back to what it was" {
 
   expect tab.is_visible("Word 22 of strand A now means arginine, not isoleucine.")
 }
-
-test "the help explains mutating" {
-  set_time_limit(3m)
-  tab = open_page(has_gpu: false, is_paused: false)
-  tab.click("Explain")
-  expect tab.has_text(css("dialog"), "Mutate changes that one word to another color")
-}

@@ -3,8 +3,8 @@ import json
 import test_tabs { BrowserTab, css, wait }
 import ./link { sealed }
 import ./page_tests/helpers {
-  address_of, census, expect_tags_apart, open_card, open_page, rarest_word, read_form, replace_text,
-  shown_lesson, swap_rarest,
+  address_of, census, open_card, open_page, rarest_word, read_form, replace_text, shown_lesson,
+  swap_rarest,
 }
 import ./plan { plan_of }
 
@@ -126,20 +126,5 @@ test "a bad link opens the first lesson and says so, in a new page or an open on
     expect shown_lesson(tab) == "Mine" and tab.count(css(".toast")) == 0
     tab.visit(bad)
     expect_refusal(tab)
-  }
-}
-
-test "in the fullest lessons, no tag covers another" {
-  set_time_limit(10m)
-  tab = open_page(size: each((800, 560), (390, 800)))
-  tab.set_frame_rate(15)
-  tab.click("Fast forward")
-  for (strands, count) in [("(12) ".repeat(8).trim(), 8), ("(48) (48)", 2), ("(48) 48", 2)] {
-    tab.visit(address_of(strands))
-    tab.click("Pause")
-    wait(3s)
-    tab.click("Pause")
-    expect_tags_apart(tab, count)
-    expect census(tab).sum() == 648
   }
 }

@@ -1,8 +1,29 @@
-// The count of carriers has every column in sight, however narrow the window is.
+// The help explains the cell, and the count of carriers has every column in sight.
 import test_tabs { css, wait }
-import ./page_tests/helpers { Pointer, open_page }
+import ./helpers { Pointer, open_page }
 
 with test_tabs
+
+test "the census counts each word's carriers, and the help explains them" {
+  set_time_limit(3m)
+  tab = open_page()
+  tab.click("Count the carriers")
+  [words, loaded, empty, totals] = [1, 3, 4, 5].map(
+    column => tab.texts(css("tbody tr:has(> :nth-child(5)) > :nth-child({column})"))
+  ) else panic("four columns were read")
+  expect [words[11], loaded[11], empty[11]] == ["AGG", "0", "1"]
+  expect totals.join(" ") == "36 3 1 ".repeat(6).trim()
+  tab.click("Close")
+  tab.press("?")
+  expect tab.has_text(css("dialog"), "swims to the wheel of its color")
+}
+
+test "the help explains mutating" {
+  set_time_limit(3m)
+  tab = open_page(has_gpu: false, is_paused: false)
+  tab.click("Explain")
+  expect tab.has_text(css("dialog"), "Mutate changes that one word to another color")
+}
 
 test "on a phone, the count shows each row as far as In all" {
   set_time_limit(10m)
