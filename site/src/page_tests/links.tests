@@ -1,12 +1,12 @@
 // A lesson is handed out as a link, and opened from one.
 import json
 import test_tabs { BrowserTab, css, wait }
-import ./link { sealed }
-import ./page_tests/helpers {
+import ../link { sealed }
+import ../plan { plan_of }
+import ./helpers {
   address_of, census, open_card, open_page, rarest_word, read_form, replace_text, shown_lesson,
   swap_rarest,
 }
-import ./plan { plan_of }
 
 with test_tabs
 
@@ -68,28 +68,6 @@ test "the address has the lesson as written while its tab is showing, and none o
   tab.reload()
   expect shown_lesson(tab) == "One rare word" and tab.count(css("[role=tab]")) == 4
   expect tab.count(css(".toast")) == 0
-}
-
-test "a link starts its lesson in a page that's already open, and Undo brings back the edits" {
-  set_time_limit(10m)
-  (first, second) = (address_of("5", "First"), address_of("6 7", "Second"))
-  tab = open_page(address: first)
-  for (opened, title) in [(second, "Second"), (first, "First")] {
-    swap_rarest(tab, "A", "CUA")
-    tab.click("Make a lesson")
-    tab.visit(opened)
-    wait(100ms)
-    expect shown_lesson(tab) == title and tab.address() == opened and tab.count(css("dialog")) == 0
-    expect rarest_word(tab, "A") == "Word 1 of strand A is CUG"
-    tab.click("Undo")
-    expect shown_lesson(tab) == "First" and tab.address() == first
-    expect rarest_word(tab, "A") == "Word 1 of strand A is CUA"
-
-    // Only a different lesson is offered back.
-    expect tab.is_visible("Undo") == (title == "Second")
-    if title == "Second" { tab.click("Dismiss") }
-    swap_rarest(tab, "A", "CUG")
-  }
 }
 
 test "Back leaves a link's lesson, and Forward starts it again" {

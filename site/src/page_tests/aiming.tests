@@ -2,7 +2,7 @@
 import random
 import shading { Vec2, vec2 }
 import test_tabs { BrowserTab, css, wait }
-import ./page_tests/helpers {
+import ./helpers {
   Pointer, card_place, draw_size, expect_unedited, messages, middle, open_page, press, press_twice,
   uncovered_words, word_pixels,
 }

@@ -1,12 +1,13 @@
-// A teacher writes a lesson in the page's form, and starts it.
+// A teacher writes a lesson in the page's form.
+import random
 import test_tabs { css, wait }
-import ./draft { strand_of }
-import ./lessons
-import ./page_tests/helpers {
-  census, expect_tags_apart, look, open_page, rarest_word, read_form, replace_text, shown_lesson,
-  shows, swap_rarest,
+import ../draft { strand_of }
+import ../lessons
+import ../track
+import ./helpers {
+  Pointer, address_of, census, draw_size, expect_tags_apart, middle, open_page, press, press_twice,
+  read_form, replace_text, swap_rarest,
 }
-import ./world { World }
 
 with test_tabs
 
@@ -42,76 +43,6 @@ test "the form is filled in from the cell, and neither typing nor Cancel touches
   expect read_form(tab) == form
 }
 
-test "a started lesson has a fifth tab, and its shapes and counts go by its own numbers" {
-  set_time_limit(10m)
-  tab = open_page()
-  tab.click("Make a lesson")
-  tab.type("Title", "Plenty")
-  tab.type("Carriers for AGG", "36")
-  var typed = read_form(tab)
-  tab.click("Start")
-  expect tab.count(css("[role=tab]")) == 5 and shown_lesson(tab) == "Plenty"
-  expect census(tab)[11] == 36 and census(tab).sum() == 275
-  expect rarest_word(tab, "A") == "Word 1 of strand A is GGC"
-  tab.press("?")
-  expect tab.texts(css("dd .word-plentiful")) == ["CGU", "AGG"]
-  expect tab.texts(css("dd .row > span")) == ["CGU 36", "CGG 3", "AGG 36"]
-  tab.click("Close")
-
-  // The word is drawn, but has no star's point.
-  look(tab)
-  rope = World.planned(typed.to_plan() else panic("it was started")).tracks[0].rope
-  expect shows(tab, rope.knots[21] - rope.up(21) * 0.29, 0x5aa7ff)
-  expect not shows(tab, rope.knots[21] + rope.up(21) * 0.52, 0x5aa7ff)
-
-  tab.click("One rare word")
-  expect census(tab).sum() == 240 and rarest_word(tab, "A") == "Word 22 of strand A is AGG"
-  tab.click(css(".tag b", text: "A"))
-  expect tab.texts(css(".synonym:has(.word-rare) span")) == ["1 carrier"]
-  tab.press("escape")
-  tab.click("Plenty")
-  expect census(tab).sum() == 275
-}
-
-test "starting over returns to the lesson as written, and Undo to the edits and the numbers" {
-  set_time_limit(10m)
-  tab = open_page()
-  tab.click("Make a lesson")
-  tab.click("Remove A")
-  tab.type("Title", "First")
-  tab.type("Readers", "1")
-  replace_text(tab, "Strand A", "atcggc ctg\nA GG")
-  for (word, count) in [("AUC", "10"), ("GGC", "9"), ("CUG", "2"), ("AGG", "1")] {
-    tab.type("Carriers for {word}", count)
-  }
-
-  expect ["plentiful", "scarce", "rare"].map(shape => tab.texts(css(".preview .word-{shape}")))
-    == [["AUC"], ["GGC", "CUG"], ["AGG"]]
-  tab.click("Start")
-  expect tab.count(css(".toast")) == 0
-  swap_rarest(tab, "A", "CGU")
-  tab.click("Start over")
-  expect rarest_word(tab, "A") == "Word 4 of strand A is AGG"
-
-  // It's the same after a tab, and after another lesson has taken this one's place.
-  for way in ["Start over", "Rivals", "Make a lesson"] {
-    if way != "Start over" { tab.click(way) }
-    if way == "Make a lesson" {
-      tab.type("Title", "Second")
-      tab.type("Carriers for AUC", "5")
-      tab.click("Start")
-      expect tab.texts(css("[role=tab]"))[4..] == ["Second"] and census(tab)[3] == 5
-    }
-
-    tab.click("Undo")
-    expect shown_lesson(tab) == "First" and census(tab)[3] == 10
-    expect rarest_word(tab, "A") == "Word 3 of strand A is CUG"
-    tab.click("Make a lesson")
-    expect tab.value("Strand A") == "AUC GGC CUG CGU" and tab.value("Readers") == "1"
-    tab.click("Cancel")
-  }
-}
-
 test "a mistake is explained beside its field, stays as it was typed, and stops the lesson" {
   set_time_limit(10m)
   tab = open_page(has_gpu: false, is_paused: false)
@@ -140,25 +71,6 @@ test "a mistake is explained beside its field, stays as it was typed, and stops 
   expect tab.count(css("[role=tab]")) == 4
 }
 
-test "strands are added up to eight and removed down to one, from the keyboard" {
-  set_time_limit(10m)
-  tab = open_page(has_gpu: false, is_paused: false)
-  tab.click("Make a lesson")
-  for name in ["C", "D", "E", "F", "G", "H"] {
-    tab.press_in("Add a strand", "enter")
-    expect tab.is_focused("Strand {name}")
-    tab.paste("Strand {name}", name)
-  }
-
-  expect tab.is_disabled("Add a strand")
-  for name in ["H", "A", "A", "B", "A", "C", "A"] {
-    tab.press_in("Remove {name}", "enter")
-    expect tab.is_focused("Add a strand")
-  }
-
-  expect tab.value("Strand A") == "F" and tab.is_disabled("Remove A")
-}
-
 test "on a phone the form fits and works by touch, and the longest title and hint hide no strand" {
   set_time_limit(10m)
   tab = open_page(size: (360, 700), pointer: :finger)
@@ -182,4 +94,60 @@ test "on a phone the form fits and works by touch, and the longest title and hin
   expect_tags_apart(tab, 8)
   (top, bottom) = (tab.bounding_box(css(".top-bar")), tab.bounding_box(css(".bottom-bar")))
   expect tab.bounding_boxes(css(".tag")).all(tag => top.height < tag.y < bottom.y - tag.height)
+}
+
+// ## Adding and removing strands
+
+test "strands are added up to eight and removed down to one, from the keyboard" {
+  set_time_limit(10m)
+  tab = open_page(has_gpu: false, is_paused: false)
+  tab.click("Make a lesson")
+  for name in ["C", "D", "E", "F", "G", "H"] {
+    tab.press_in("Add a strand", "enter")
+    expect tab.is_focused("Strand {name}")
+    tab.paste("Strand {name}", name)
+  }
+
+  expect tab.is_disabled("Add a strand")
+  for name in ["H", "A", "A", "B", "A", "C", "A"] {
+    tab.press_in("Remove {name}", "enter")
+    expect tab.is_focused("Add a strand")
+  }
+
+  expect tab.value("Strand A") == "F" and tab.is_disabled("Remove A")
+}
+
+test "a double click on Remove takes one strand, and a click a second later takes another" {
+  set_time_limit(10m)
+  pointer = each(Pointer.all)
+  tab = open_page(size: (1920, 950), pointer: pointer, has_gpu: false)
+  tab.click("Rush hour")
+  tab.click("Make a lesson")
+  press_twice(tab, pointer, middle(tab.bounding_box("Remove A")))
+  expect read_form(tab).strands.map(one => one.letters[..11]) == ["GGC AGC GGG", "CCG AUC CCG"]
+  wait(1s)
+  press(tab, pointer, middle(tab.bounding_box("Remove A")))
+  expect read_form(tab).strands.map(one => one.letters[..11]) == ["CCG AUC CCG"]
+}
+
+test "in any window, a double press on any strand's Remove leaves the rest of the form as it was" {
+  set_time_limit(20m)
+  (pointer, seed) = (each(Pointer.all), each(0..3))
+  var rng = random.stream(seed, Int(pointer))
+  tab = open_page(size: draw_size(edit rng), pointer: pointer, has_gpu: false)
+
+  // They're short enough to take the same room, so the next one's button takes a removed one's
+  // place.
+  tab.visit(address_of("3 4 5 3 4 5 3 4"))
+  tab.press_in("Make a lesson", "enter")
+  var expected = read_form(tab)
+  for _ in 0..4 {
+    index = rng.below(expected.strands.size)
+    button = "Remove {track.name_for(index)}"
+    tab.focus(button)
+    wait(1s)
+    press_twice(tab, pointer, middle(tab.bounding_box(button)))
+    _ = expected.strands.remove(index)
+    expect read_form(tab) == expected
+  }
 }

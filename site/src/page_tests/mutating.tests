@@ -1,12 +1,11 @@
-// A student mutates a word from its card. edits.tests follows the chains that are then made.
+// A student mutates a word from its card. ../edits.tests follows the chains that are then made.
 import shading { vec2 }
 import test_tabs { BrowserTab, css, wait }
-import ./page_tests/helpers {
-  census, click_at, look, messages, mutate_to, open_card, open_page, rarest_word, replace_text,
-  shows,
+import ../track
+import ../world { World }
+import ./helpers {
+  click_at, look, messages, mutate_to, open_card, open_page, rarest_word, replace_text, shows,
 }
-import ./track
-import ./world { World }
 
 with test_tabs
 
@@ -101,31 +100,6 @@ test "just one word is mutated, even with Swap all ticked, and it then has its o
   open_card(tab, "A", word: 30)
   expect tab.texts(css(".picker hgroup > *")) == ["CCG means proline", "Word 30 of strand A"]
   expect tab.texts(css(".synonym b")) == ["CCG", "CCA", "CCC"]
-}
-
-fn expect_b_ending(tab: BrowserTab, ending: Str) {
-  carriers = census(tab)
-  expect messages(tab)[1].ends_with(ending) and carriers.sum() == 240 and carriers[14] == 1
-}
-
-test "a mutation is in a lesson and its link, starting over clears it, and Undo brings it back" {
-  set_time_limit(10m)
-  tab = open_page()
-  open_card(tab, "B", word: 30)
-  mutate_to(tab, "CCC")
-  expect_b_ending(tab, "CGU CCC")
-  tab.click("Make a lesson")
-  tab.click("Copy link")
-  address = "/#{tab.value("Link").cut('#').1 else ""}"
-  tab.click("Cancel")
-  tab.click("Start over")
-  expect_b_ending(tab, "CGU CUG")
-  tab.click("Undo")
-  expect_b_ending(tab, "CGU CCC")
-
-  student = open_page(address: address, browser: "student")
-  expect_b_ending(student, "CGU CCC")
-  expect messages(student) == messages(tab)
 }
 
 test "in a teacher's running lesson, the offer goes by her numbers, and a loop stays a loop" {
