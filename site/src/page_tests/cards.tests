@@ -34,6 +34,26 @@ test "a word's card offers its synonyms, and swaps it here or throughout" {
   expect not tab.is_visible(css(".picker"))
 }
 
+test "Swap all stays unticked from card to card and lesson to lesson, until a reload" {
+  set_time_limit(10m)
+  tab = open_page(size: (1280, 720))
+  open_card(tab, "B")
+  tab.click("Swap all 5 on this strand")
+  tab.press("escape")
+  tab.click("Rivals")
+  open_card(tab, "A")
+  expect card_place(tab) == "Word 14 of strand A"
+  expect not tab.is_checked("Swap all 5 on this strand")
+  tab.click(css(".synonym b", text: "AGC"))
+  open_card(tab, "A")
+  expect card_place(tab) == "Word 16 of strand A"
+  expect not tab.is_checked("Swap all 4 on this strand")
+  tab.reload()
+  wait(100ms)
+  open_card(tab, "B")
+  expect tab.is_checked("Swap all 5 on this strand")
+}
+
 test "a tap on another word moves the card to it" {
   set_time_limit(3m)
   tab = open_page()

@@ -117,6 +117,20 @@ test "strands are added up to eight and removed down to one, from the keyboard" 
   expect tab.value("Strand A") == "F" and tab.is_disabled("Remove A")
 }
 
+test "a strand keeps its words and its tick when one above it is removed, and a new one is empty" {
+  set_time_limit(10m)
+  tab = open_page(size: (1280, 720))
+  for button in ["Rush hour", "Make a lesson", "C is a loop", "Remove B", "Add a strand"] {
+    tab.click(button)
+  }
+
+  expect read_form(tab).strands.map(one => (one.letters.first_bytes(11), one.is_loop))
+    == [("CUG CGU CUG", false), ("CCG AUC CCG", true), ("", false)]
+  explanation = "A strand needs at least 3 words, and this has 0."
+  expect tab.texts(css(".mistake")) == [explanation] and tab.is_disabled("Start")
+  expect tab.texts(css("#{tab.attribute("Strand C", "aria-describedby") else ""}")) == [explanation]
+}
+
 test "a double click on Remove takes one strand, and a click a second later takes another" {
   set_time_limit(10m)
   pointer = each(Pointer.all)

@@ -213,9 +213,16 @@ pub fn swap_rarest(tab: BrowserTab, strand: Str, spelling: Str) {
   tab.click(css(".synonym b", text: spelling))
 }
 
+// Mutates the word whose card is open.
 pub fn mutate_to(tab: BrowserTab, spelling: Str) {
   tab.click("Mutate")
   tab.click(css(".mutation b", text: spelling))
+}
+
+// In "One rare word", A's rarest word is its star, word 22.
+pub fn mutate_rarest(tab: BrowserTab, strand: Str, spelling: Str) {
+  tab.click(css(".tag b", text: strand))
+  mutate_to(tab, spelling)
 }
 
 // ## Lessons

@@ -3,7 +3,9 @@ import shading { Vec2 }
 import test_tabs { BrowserTab, css, wait }
 import ../edits
 import ../world { Spot, World }
-import ./helpers { bead_shows, click_at, look, open_page, point_at, shows, word_at }
+import ./helpers {
+  bead_shows, card_place, click_at, look, open_card, open_page, point_at, shows, word_at,
+}
 
 with test_tabs
 
@@ -67,6 +69,32 @@ test "the loop tool closes a strand, and a word's card opens it again" {
   tab.click("Open the loop")
   click_at(tab, knot)
   expect tab.is_visible("Make a loop")
+}
+
+test "a card says why it can't loop a short strand, or cut a ninth" {
+  set_time_limit(10m)
+  tab = open_page(size: (1280, 720))
+  for (strand, button) in [("A", "Cut before it"), ("C", "Make a loop")] {
+    open_card(tab, strand)
+    tab.click(button)
+  }
+
+  expect tab.is_visible("A strand needs twelve words to bend into a loop.")
+  tab.click("Make a lesson")
+  expect tab.value("Strand C") == "AGG CUG CCG GGC AUC AGC CCG CGU CUG"
+  expect not tab.is_checked("C is a loop")
+  for name in ["D", "E", "F", "G", "H"] {
+    tab.click("Add a strand")
+    tab.paste("Strand {name}", "GGC CUG AGC")
+  }
+
+  tab.click("Start")
+  open_card(tab, "B")
+  for _ in 0..9 { tab.click("Next word") }
+  expect card_place(tab) == "Word 10 of strand B"
+  tab.click("Cut before it")
+  expect tab.is_visible("The cell only has room for eight strands. Join two of them first.")
+  expect tab.count(css(".tag")) == 8
 }
 
 // ## Dragging and joining

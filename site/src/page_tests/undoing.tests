@@ -3,11 +3,17 @@
 import random
 import test_tabs { BrowserTab, css, wait }
 import ./helpers {
-  Pointer, address_of, census, messages, middle, mutate_to, open_card, open_page, press_twice,
-  rarest_word, replace_text, shown_lesson, swap_rarest,
+  Pointer, address_of, census, messages, middle, mutate_rarest, mutate_to, open_card, open_page,
+  press_twice, rarest_word, replace_text, shown_lesson, swap_rarest,
 }
 
 with test_tabs
+
+fn count_offers(tab: BrowserTab) -> Int { tab.count(css(".toast"), showing: "Undo") }
+
+fn expect_one_offer(tab: BrowserTab, message: Str) {
+  expect count_offers(tab) == 1 and tab.is_visible(message)
+}
 
 // ## Getting edits back
 
@@ -35,6 +41,46 @@ test "a student's swaps, cuts and loops can be got back, whatever cleared them" 
   // There's nothing to get back from a lesson that's as it was given.
   tab.click("Rivals")
   expect tab.count(css(".toast")) == 0
+}
+
+test "edits that have been reversed by hand leave nothing to undo" {
+  set_time_limit(10m)
+  tab = open_page(size: (1280, 720))
+  for spelling in ["CCC", "AGG"] { mutate_rarest(tab, "A", spelling) }
+  for button in ["Make a loop", "Open the loop"] {
+    open_card(tab, "B")
+    tab.click(button)
+  }
+
+  tab.click("Start over")
+  expect count_offers(tab) == 0
+  mutate_rarest(tab, "A", "CCC")
+  tab.click("Start over")
+  expect_one_offer(tab, `Your changes to "One rare word" were cleared.`)
+}
+
+fn pressed_buttons(tab: BrowserTab) -> List<Str> {
+  ["Swap", "Cut", "Loop", "Pause", "Fast forward"].filter(
+    button => tab.attribute(button, "aria-pressed") == "true"
+  )
+}
+
+test "starting a lesson chooses Swap, but Undo leaves the tool, and neither touches the clock" {
+  set_time_limit(10m)
+  tab = open_page(size: (1280, 720))
+  mutate_rarest(tab, "A", "CCC")
+  for key in ["c", "f"] { tab.press(key) }
+  expect pressed_buttons(tab) == ["Cut", "Pause", "Fast forward"]
+  tab.click("Rivals")
+  expect pressed_buttons(tab) == ["Swap", "Pause", "Fast forward"]
+  tab.press("l")
+  tab.click("Undo")
+  expect shown_lesson(tab) == "One rare word"
+  expect pressed_buttons(tab) == ["Loop", "Pause", "Fast forward"]
+  tab.press("p")
+  expect pressed_buttons(tab) == ["Loop", "Fast forward"]
+  tab.press("n")
+  expect tab.texts(css("dialog h2")) == ["Carriers"]
 }
 
 fn expect_b_ending(tab: BrowserTab, ending: Str) {
@@ -138,8 +184,7 @@ fn fifth_tab(tab: BrowserTab) -> Text { tab.texts(css("[role=tab]"))[4..].join("
 fn replace_edited_lesson(first: Str, second: Str) -> BrowserTab {
   tab = open_page(size: (1280, 720))
   start_lesson(tab, first, "AUC AUC AUC")
-  tab.click(css(".tag", showing: "A"))
-  mutate_to(tab, "CCG")
+  mutate_rarest(tab, "A", "CCG")
   start_lesson(tab, second, "GGC CUG AGC")
   tab
 }
@@ -171,6 +216,23 @@ test "a lesson that Undo replaces is offered back even if it wasn't showing" {
   expect messages(tab)[0] == "GGC CUG AGC"
 }
 
+test "one offer brings back both the lesson that Undo replaced and its edits" {
+  set_time_limit(10m)
+  tab = open_page(size: (1280, 720))
+  for (title, spelling) in [("First", "CCC"), ("Second", "GGA")] {
+    tab.click("Make a lesson")
+    replace_text(tab, "Title", title)
+    tab.click("Start")
+    mutate_rarest(tab, "A", spelling)
+  }
+
+  expect_one_offer(tab, `Your changes to "First" were cleared.`)
+  tab.click("Undo")
+  expect_one_offer(tab, `The lesson "Second" was replaced. Your changes to "Second" were cleared.`)
+  tab.click("Undo")
+  expect shown_lesson(tab) == "Second" and rarest_word(tab, "A") == "Word 22 of strand A is GGA"
+}
+
 test "a double press on Undo doesn't take the Undo that appears in its place" {
   set_time_limit(10m)
   tab = replace_edited_lesson("First", "Second")
@@ -186,8 +248,6 @@ test "on a phone, the widest title leaves Undo in sight" {
   box = tab.bounding_box("Undo")
   expect 0.0 <= box.x <= 320.0 - box.width and not tab.overflows_horizontally(css(".toast"))
 }
-
-fn count_offers(tab: BrowserTab) -> Int { tab.count(css(".toast"), showing: "Undo") }
 
 test "after any lessons, links, tabs and edits, Undo offers back whatever it takes off the fifth tab" {
   set_time_limit(20m)
