@@ -37,14 +37,14 @@ pub fn obey(order: Order) {
     :use(tool) => hand.choose(tool)
     :pause => session.toggle_pause()
     :speed => session.toggle_speed()
-    :start_over => start(session.lesson)
+    :start_over => start(session.setup)
     :show(wanted) => @showing = wanted
   }
 }
 
 // A lesson's hint assumes the whole cell in view, and that a tap offers synonyms.
-fn start(lesson: Setup) {
-  session.start(lesson)
+fn start(chosen: Setup) {
+  session.start(chosen)
   hand.choose(:swapping)
   viewport.show_all()
 }
@@ -69,7 +69,7 @@ fn open_link(fragment: Str) {
       kind: :warning,
       duration: 20s,
     )
-  } else if session.lesson is :written(_) {
+  } else if session.setup is :written(_) {
     start(:built_in(:rare_word))
   }
 }
@@ -79,7 +79,7 @@ pub view TopBar() {
 
   // A phone has no room for five tabs, so their row scrolls.
   task reveal_tab {
-    restart on session.lesson
+    restart on session.setup
 
     Window.scroll_into_view("shown-lesson")
   }
@@ -91,16 +91,16 @@ pub view TopBar() {
       id="lessons"
       aria-label="Lessons"
       items={Lesson.all.map(lesson => Setup.built_in(lesson)) + @fifth}
-      selected={session.lesson}
+      selected={session.setup}
       on.select={start(value)}
     >
-      view label(lesson) {
-        <span id={if lesson == session.lesson { "shown-lesson" }}>
-          {lesson.title()}
+      view label(listed) {
+        <span id={if listed == session.setup { "shown-lesson" }}>
+          {listed.title()}
         </span>
       }
     </tabs.Tabs>
-    <tabs.Panel id="lessons" class="hint">{session.lesson.hint()}</tabs.Panel>
+    <tabs.Panel id="lessons" class="hint">{session.setup.hint()}</tabs.Panel>
   </header>
 }
 

@@ -13,7 +13,7 @@ import ./word_tile { WordTile }
 data Copied { lesson: Plan, url: Text, said: Text }
 
 pub view LessonForm(on.start: Plan, on.cancel) {
-  var typed = Draft(session.lesson.title(), session.lesson.hint(), session.world)
+  var typed = Draft(session.setup.title(), session.setup.hint(), session.world)
   live written = @typed.to_plan()
   live is_full = @typed.strands.size == most_strands
 

@@ -12,7 +12,8 @@ import ./address
 const fast_speed = 4
 const nudge_length: F32 = 1.5
 
-pub var lesson = Setup.built_in(:rare_word)
+// What the cell that's showing was started from.
+pub var setup = Setup.built_in(:rare_word)
 pub var world = World(:rare_word, cell_for_window())
 pub var is_paused = Window.matches_media("(prefers-reduced-motion: reduce)")
 pub var is_fast = false
@@ -34,43 +35,63 @@ fn cell_for_window() -> Cell {
   Cell { is_upright: height > width }
 }
 
-pub fn start(chosen: Setup) { show(chosen, chosen.begin(cell_for_window())) }
+// ## Starting a lesson, and Undo
 
-// `replaced` is a lesson that Undo has just taken off the fifth tab.
-fn show(chosen: Setup, take next: World, replaced: Plan? = none) {
-  var losses = List<Text>()
-  if replaced is some(own) { losses.push("The lesson \"{own.title}\" was replaced.") }
-  if @lesson.was_edited(@world.tracks) {
-    losses.push("Your changes to \"{@lesson.title()}\" were cleared.")
-  }
+// What Undo brings back: a cell as it was left, and what that was started from. An earlier Undo may
+// also have taken a lesson off the fifth tab, which is then `replaced`.
+data Offer { message: Text, setup: Setup, world: World, replaced: Plan? }
 
-  if not losses.is_empty() {
-    offer_undo(losses.join(" "), @lesson, World { ..@world, grip: none }, replaced)
-  }
-
-  @lesson = chosen
+pub fn start(chosen: Setup) {
+  fresh = chosen.begin(cell_for_window())
+  if way_back(none) is some(offer) { offer_undo(offer) }
+  show(chosen, fresh)
   if chosen is :written(own) { @own_lesson = own }
-  @picked = none
+}
+
+fn undo(taken: Offer) {
+  claim if old @own_lesson is some(lost) and @own_lesson != lost {
+    any way_back(_) returned some(offer) { offer.replaced == lost and offer_undo(offer) called }
+  }
+
+  // A lesson that was replaced goes back on the fifth tab, even if that wasn't showing.
+  fifth: Plan? = if taken.setup is :written(own) { own } else { taken.replaced else @own_lesson }
+  replaced = if fifth == @own_lesson { none } else { @own_lesson }
+  if way_back(replaced) is some(offer) { offer_undo(offer) }
+  show(taken.setup, taken.world)
+  @own_lesson = fifth
+}
+
+fn show(chosen: Setup, take next: World) {
+  @setup = chosen
   @world = next
+  @picked = none
   address.follow(chosen)
 }
 
-action offer_undo(said: Text, left: Setup, cleared: World, replaced: Plan?) {
-  overlap if running
-
-  if await toasts.show_with_button(said, "Undo") { undo(left, cleared, replaced) }
-}
-
-// Goes back to a cell, and puts `restored` back on the fifth tab, even if that wasn't showing.
-fn undo(left: Setup, cleared: World, restored: Plan?) {
-  claim if old @own_lesson is some(lost) and @own_lesson != lost {
-    offer_undo(replaced: some(lost)) called
+// The offer to make as the cell that's showing goes. It's none if no edit or lesson would be lost.
+fn way_back(replaced: Plan?) -> Offer? {
+  var losses = List<Text>()
+  if replaced is some(own) { losses.push("The lesson \"{own.title}\" was replaced.") }
+  if @setup.was_edited(@world.tracks) {
+    losses.push("Your changes to \"{@setup.title()}\" were cleared.")
   }
 
-  fifth: Plan? = if left is :written(own) { own } else { restored else @own_lesson }
-  show(left, cleared, replaced: if fifth == @own_lesson { none } else { @own_lesson })
-  @own_lesson = fifth
+  if losses.is_empty() { return none }
+  Offer {
+    message: losses.join(" "),
+    setup: @setup,
+    world: World { ..@world, grip: none },
+    replaced,
+  }
 }
+
+action offer_undo(offer: Offer) {
+  overlap if running
+
+  if await toasts.show_with_button(offer.message, "Undo") { undo(offer) }
+}
+
+// ## The clock
 
 pub fn toggle_pause() { @is_paused = not @is_paused }
 
