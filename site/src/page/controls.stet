@@ -1,13 +1,10 @@
-// The bars above and below the cell, and the keys that do the same things.
+// The bars above and below the cell, the dialogs that they open, and the keys that do the same.
 import browser
 import icons { Drawing, Icon }
-import router
 import widgets/dialog
 import widgets/shortcuts { Command }
 import widgets/tabs
-import widgets/toasts
 import ../lessons { Lesson }
-import ../link
 import ../setup { Setup }
 import ./guide
 import ./hand { Tool }
@@ -16,8 +13,8 @@ import ./session
 import ./tags
 import ./viewport
 
-pub type Guide = help | census | lesson_form
-pub type Order = use(Tool) | pause | speed | start_over | show(Guide)
+pub type Dialog = help | census | lesson_form
+pub type Order = use(Tool) | pause | speed | start_over | show(Dialog)
 
 pub const commands: List<Command<Order>> = [
   Command { id: :use(:swapping), label: "Tap a word to swap it", keys: "s" },
@@ -30,48 +27,27 @@ pub const commands: List<Command<Order>> = [
   Command { id: :show(:help), label: "Explain", keys: "?" },
 ]
 
-var showing: Guide? = none
+var showing: Dialog? = none
 
 pub fn obey(order: Order) {
   match order {
     :use(tool) => hand.choose(tool)
     :pause => session.toggle_pause()
     :speed => session.toggle_speed()
-    :start_over => start(session.setup)
+    :start_over => start_afresh(session.setup)
     :show(wanted) => @showing = wanted
   }
 }
 
-// A lesson's hint assumes the whole cell in view, and that a tap offers synonyms.
-fn start(chosen: Setup) {
+pub fn close_dialog() { @showing = none }
+
+// Every lesson is started here. Its hint assumes the whole cell in view, and that a tap offers
+// synonyms. Undo doesn't come this way, since it returns a student to work that's under way, and so
+// leaves the tool and the view as they are.
+pub fn start_afresh(chosen: Setup) {
   session.start(chosen)
   hand.choose(:swapping)
   viewport.show_all()
-}
-
-// This waits for "popstate" and not for a new fragment, so that opening the link that's already
-// showing starts it again.
-task open_links {
-  loop {
-    open_link(router.fragment())
-    await Window.wait_for(["popstate"])
-  }
-}
-
-fn open_link(fragment: Str) {
-  if link.read(fragment) is some(own) {
-    @showing = none
-    start(:written(own))
-  } else if not fragment.is_empty() {
-    start(:built_in(:rare_word))
-    toasts.show(
-      "That link couldn't be read. It may have been cut short.",
-      kind: :warning,
-      duration: 20s,
-    )
-  } else if session.setup is :written(_) {
-    start(:built_in(:rare_word))
-  }
 }
 
 pub view TopBar() {
@@ -92,7 +68,7 @@ pub view TopBar() {
       aria-label="Lessons"
       items={Lesson.all.map(lesson => Setup.built_in(lesson)) + @fifth}
       selected={session.setup}
-      on.select={start(value)}
+      on.select={start_afresh(value)}
     >
       view label(listed) {
         <span id={if listed == session.setup { "shown-lesson" }}>
@@ -157,12 +133,12 @@ view OrderButton(order: Order, icon: Drawing, caption: Str? = none, ...button) {
 
 pub view Dialogs() {
   match @showing {
-    some(:help) => <dialog.Dialog aria-label="What's going on" on.close={@showing = none}>
+    some(:help) => <dialog.Dialog aria-label="What's going on" on.close={close_dialog()}>
       <DialogHeading title="What's going on"/>
       <guide.Legend/>
       <shortcuts.Sheet commands={commands}/>
     </dialog.Dialog>
-    some(:census) => <dialog.Sheet side={:right} aria-label="Carriers" on.close={@showing = none}>
+    some(:census) => <dialog.Sheet side={:right} aria-label="Carriers" on.close={close_dialog()}>
       <DialogHeading title="Carriers"/>
       <guide.Census/>
     </dialog.Sheet>
@@ -170,14 +146,14 @@ pub view Dialogs() {
     some(:lesson_form) => <dialog.AlertDialog
       class="form-dialog"
       aria-label="Make a lesson"
-      on.close={@showing = none}
+      on.close={close_dialog()}
     >
       <LessonForm
         on.start={
-          start(:written(value))
-          @showing = none
+          start_afresh(:written(value))
+          close_dialog()
         }
-        on.cancel={@showing = none}
+        on.cancel={close_dialog()}
       />
     </dialog.AlertDialog>
     none => return
@@ -187,7 +163,7 @@ pub view Dialogs() {
 view DialogHeading(title: Str) {
   <header class="row">
     <h2>{title}</h2>
-    <button class="ghost icon end" aria-label="Close" on.click={@showing = none}>
+    <button class="ghost icon end" aria-label="Close" on.click={close_dialog()}>
       <Icon name={icons.x}/>
     </button>
   </header>

@@ -41,6 +41,7 @@ fn cell_for_window() -> Cell {
 // also have taken a lesson off the fifth tab, which is then `replaced`.
 data Offer { message: Text, setup: Setup, world: World, replaced: Plan? }
 
+// This only changes the cell. The page calls `controls.start_afresh`, which resets the rest too.
 pub fn start(chosen: Setup) {
   fresh = chosen.begin(cell_for_window())
   if way_back(none) is some(offer) { offer_undo(offer) }
